@@ -1,0 +1,24 @@
+// Amounts of money, which are always whole cents, and how people write them.
+
+pub type Usd = Decimal(2)
+pub type Cash = Usd where it >= 0
+pub type Price = Usd where it > 0
+
+pub fn dollars(amount: Usd) -> Text {
+  if amount < 0 {
+    "-${amount.abs().text().with_commas()}"
+  } else {
+    "${amount.text().with_commas()}"
+  }
+}
+
+// Reads a price such as 3, 2.50 or $1,000,000. A fraction of a cent is refused, and so is a comma
+// that doesn't separate thousands, since "2,50" isn't meant as $250.
+pub fn parse_price(text: Str) -> Price? {
+  number = text.trim_prefix("$")
+  digits = number.replace(",", "")
+  if not digits.bytes.all(byte => byte.is_digit() or byte == '.') { return none }
+  if number.has(',') and digits.with_commas() != number { return none }
+
+  Price.of(try Usd.read(digits))
+}

@@ -1,0 +1,28 @@
+expect dollars(0.05) == "$0.05"
+expect dollars(23698655.93) == "$23,698,655.93"
+expect dollars(-1200) == "-$1,200.00"
+
+test "a price can be written in the usual ways" {
+  expect parse_price("3") == 3.00
+  expect parse_price("2.5") == 2.50
+  expect parse_price("$0.01") == 0.01
+  expect parse_price("$1,000,000.99") == 1000000.99
+}
+
+test "what isn't a positive number of whole cents is refused" {
+  expect parse_price(each("", "$", ".", "0", "0.00", "-1", "+1", "1.005", "1e3", "1.2.3", "ten"))
+    is none
+}
+
+test "a comma only separates thousands" {
+  expect parse_price(each("2,50", ",100", "1,0000", "1.0,0", "1,000,")) is none
+}
+
+test "a price too large to count is refused" {
+  expect parse_price("92233720368547758.07") is not none
+  expect parse_price("92233720368547758.08") is none
+}
+
+test "a printed price reads back the same" (price: Price) {
+  expect parse_price(dollars(price)) == price
+}
