@@ -1,0 +1,90 @@
+// How a robot turns yesterday's listings into today's price.
+import ./money { Price, Usd }
+import ./sellers { Seller }
+
+pub type Rate = Decimal(4)
+
+pub data Listing { seller: Seller, price: Price }
+
+// Whose price a robot copies. It never copies its own.
+pub type Watch = nobody | cheapest | dearest | rival(Seller)
+
+// A robot multiplies the price that it watches by `rate`. If that falls outside its floor and
+// ceiling, its owner steps in and puts the price back to `home`, which is what makes a crash.
+pub data Formula {
+  watch: Watch,
+  rate: Rate = 1,
+  home: Price,
+  floor: Price = 0.01,
+  ceiling: Price? = none,
+}
+
+// Why a price is what it is. The closing report follows these back to find the loops.
+pub type Cause = chosen | copied(Seller) | reset
+
+pub data Quote { price: Price, cause: Cause }
+
+// Of equal prices, the first listed is the one that's watched.
+pub fn watched(watch: Watch, watcher: Seller, listings: [Listing]) -> Listing? {
+  claim if result is some(found) { listings.has(found) and found.seller != watcher }
+  claim (result is not none) == any listing in listings { could_watch(watch, watcher, listing) }
+  claim if result is some(found) {
+    could_watch(watch, watcher, found) and every other in listings {
+      if other.seller != watcher {
+        (if watch is :cheapest { found.price <= other.price })
+          and (if watch is :dearest { found.price >= other.price })
+      }
+    }
+  }
+
+  others = listings.filter(listing => listing.seller != watcher)
+  match watch {
+    :nobody => none
+    :cheapest => others.min_by(listing => listing.price)
+    :dearest => others.max_by(listing => listing.price)
+    :rival(rival) => others.first_where(listing => listing.seller == rival)
+  }
+}
+
+spec fn could_watch(watch: Watch, watcher: Seller, listing: Listing) -> Bool {
+  listing.seller != watcher and match watch {
+    :nobody => false
+    :cheapest | :dearest => true
+    :rival(rival) => listing.seller == rival
+  }
+}
+
+// The price times the rate, in cents, to the nearest one. Half a cent rounds up.
+spec fn scaled_cents(price: Price, rate: Rate) -> Int {
+  (price.units * rate.units + 5000).floor_div(10_000)
+}
+
+spec fn is_in_band(formula: Formula, cents: Int) -> Bool {
+  formula.floor.units <= cents <= Int.max_value()
+    and if formula.ceiling is some(ceiling) { cents <= ceiling.units }
+}
+
+pub fn Formula.quote(self, robot: Seller, yesterday: [Listing]) -> Quote {
+  claim match watched(@watch, robot, yesterday) {
+    none => result == Quote { price: @home, cause: :chosen }
+    some(model) => if is_in_band(self, scaled_cents(model.price, @rate)) {
+      result.price.units == scaled_cents(model.price, @rate)
+        and result.cause == :copied(model.seller)
+    } else {
+      result == Quote { price: @home, cause: :reset }
+    }
+  }
+
+  model = watched(@watch, robot, yesterday) else return Quote { price: @home, cause: :chosen }
+
+  // A product too large to count is above any ceiling.
+  if Usd(model.price).mul(@rate, :half_up) is some(price) and @allows(price) {
+    Quote { price, cause: :copied(model.seller) }
+  } else {
+    Quote { price: @home, cause: :reset }
+  }
+}
+
+fn Formula.allows(self, price: Usd) -> Bool {
+  price >= @floor and not (@ceiling is some(ceiling) and price > ceiling)
+}
