@@ -1,0 +1,57 @@
+// The robots that sell one good, and every price that has been listed for it.
+import ./goods { Good }
+import ./money { Cash, Price }
+import ./pricing { Formula, Listing }
+import ./sellers { Seller }
+
+// What anyone can see of a robot. Each night it restocks to `shelf` items, which may be none.
+pub data Shop { seller: Seller, stars: Int, shelf: Size, starting_cash: Cash }
+
+pub data Robot { shop: Shop, formula: Formula }
+
+// Each day of `history` has the robots' listings in order, and then the player's if there was one.
+pub type Market {
+  pub readonly good: Good,
+  robots: List<Robot>,
+  pub readonly history: List<List<Listing>>,
+}
+  claim @history.size > 0
+  // Every price that a robot has asked since it opened is its formula's answer to the day before.
+  claim every day in 1..@history.size { obeys_formulas(@robots, @history[day - 1], @history[day]) }
+
+spec fn obeys_formulas(robots: [Robot], yesterday: [Listing], today: [Listing]) -> Bool {
+  today.size >= robots.size and every at, robot in robots {
+    today[at].seller == robot.shop.seller
+      and today[at].price == robot.formula.quote(robot.shop.seller, yesterday).price
+  }
+}
+
+// The robots open one after another, each looking at those before it. That starts a loop in step,
+// so that it crashes all at once, and doesn't flicker between high and low ever after.
+pub fn Market.new(good: Good, take robots: List<Robot>) -> Market {
+  var opening = List<Listing>()
+  for robot in robots { opening.push(robot.listing_after(opening)) }
+  Market { good, robots, history: [opening] }
+}
+
+fn Robot.listing_after(self, yesterday: [Listing]) -> Listing {
+  Listing { seller: @shop.seller, price: @formula.quote(@shop.seller, yesterday).price }
+}
+
+pub fn Market.latest(self) -> [Listing] { @history[@history.size - 1] }
+
+pub fn Market.shops(self) -> List<Shop> { @robots.map(robot => robot.shop) }
+
+// Posts a new day's listings. The robots don't see the player's price until tomorrow.
+pub fn Market.post(edit self, player_price: Price?) {
+  claim @robots == old @robots
+  claim @history.size == old @history.size + 1 and @history[..old @history.size] == old @history
+
+  var today = @robots.map(robot => robot.listing_after(@latest()))
+  if player_price is some(price) { today.push(Listing { seller: :you, price }) }
+  @history.push(today)
+}
+
+pub fn price_of(listings: [Listing], seller: Seller) -> Price? {
+  listings.first_where(listing => listing.seller == seller)?.price
+}
