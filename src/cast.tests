@@ -1,0 +1,19 @@
+test "every good has three robots, and no name is used twice" (seed: Int) {
+  markets = deal_markets(seed)
+  expect markets.map(market => market.good) == Good.all
+  names = Set.of(markets.flat_map(market => market.shops().map(shop => shop.seller)))
+  expect names.size == 3 * Good.all.size and not names.has(:you)
+}
+
+test "a seed always deals the same season, and another seed a different one" {
+  expect deal_markets(7) == deal_markets(7)
+  expect deal_markets(7) != deal_markets(8)
+  expect deal_shoppers(7, 1, :pencil) == deal_shoppers(7, 1, :pencil)
+  expect deal_shoppers(7, 1, :pencil) != deal_shoppers(7, 2, :pencil)
+}
+
+test "budgets stay within sight of what a good is worth" (seed: Int, day: u8, good: Good) {
+  shoppers = deal_shoppers(seed, day, good)
+  expect 4 <= shoppers.size <= 7
+  expect shoppers.all(shopper => good.cost * 2 <= shopper.budget <= good.cost * 16)
+}
