@@ -1,0 +1,148 @@
+// A season at the stall: what the player can do each evening, and how a day is played out.
+import ./cast
+import ./goods { Good }
+import ./ledger { Ledger }
+import ./market { Market, price_of }
+import ./money { Cash, Price }
+import ./sellers { Seller }
+import ./trading { Stall, Visit }
+
+pub const season_days = 30
+pub const starting_cash: Cash = 20.00
+pub const prize_price: Price = 1_000_000
+
+// The robots have been repricing for this long before day 0, so there's a history to study at once.
+const lead_in_days = 10
+
+pub type Count = Int where it >= 1
+
+pub type Refusal =
+  | too_dear(each: Price, affordable: Int)
+  | short_of_stock(robot: Seller, stock: Size)
+  | not_trading(Seller)
+
+// An item that the player sold to a robot, which needed it for an order and took a loss on it.
+pub data Squeeze { day: Int, good: Good, robot: Seller, price: Price }
+
+pub data Trading { good: Good, visits: List<Visit> }
+
+pub type Game {
+  pub readonly seed: Int,
+  pub readonly day: Int = 0,  // The last day that has been played.
+  pub readonly ledger: Ledger,
+  pub readonly markets: List<Market>,  // In the order of Good.all.
+  pub readonly squeezes: List<Squeeze> = [],
+  prices: [Price?; Good.all.size] = [none; Good.all.size],
+}
+
+pub fn Game.new(seed: Int) -> Game {
+  var ledger = Ledger(), markets = cast.deal_markets(seed)
+  ledger.invest(:you, starting_cash)
+  for edit market in markets {
+    for shop in market.shops() { ledger.invest(shop.seller, shop.starting_cash) }
+    restock(edit ledger, market)
+    for _ in 0..lead_in_days { market.post(none) }
+  }
+
+  Game { seed, ledger, markets }
+}
+
+// The day that a position in a market's history stands for.
+pub fn day_at(position: Int) -> Int { position - lead_in_days }
+
+pub fn Game.market(self, good: Good) -> read Market { @markets[Int(good)] }
+
+pub fn Game.cash(self) -> Cash { @ledger.cash(:you) }
+
+pub fn Game.price(self, good: Good) -> Price? { @prices[Int(good)] }
+
+pub fn Game.is_over(self) -> Bool { @day >= season_days }
+
+pub fn Game.prize_sale(self) -> Squeeze? {
+  @squeezes.first_where(squeeze => squeeze.good == :pencil and squeeze.price >= prize_price)
+}
+
+// The one good that a robot sells.
+pub fn Game.good_of(self, robot: Seller) -> Good {
+  market = @markets.first_where(market => market.shops().any(shop => shop.seller == robot))
+    else fail Refusal.not_trading(robot)
+  market.good
+}
+
+// The price stands until it's changed. None takes the listing down.
+pub fn Game.set_price(edit self, good: Good, price: Price?) { @prices[Int(good)] = price }
+
+pub fn Game.buy_wholesale(edit self, good: Good, count: Count) {
+  claim fails == (good.cost.units * count > (old self).cash().units)
+  claim if fails { identical(self, old self) }
+
+  affordable = @ledger.affordable(:you, good.cost)
+  if count > affordable { fail Refusal.too_dear(good.cost, affordable) }
+  @ledger.buy_wholesale(:you, good, count)
+}
+
+// Buys at the robot's latest listing, and returns what each item cost.
+pub fn Game.buy_from(edit self, robot: Seller, count: Count) -> Price {
+  claim if fails { identical(self, old self) }
+  claim if succeeds {
+    @cash().units == (old self).cash().units - result.units * count
+  }
+
+  if robot == :you { fail Refusal.not_trading(robot) }
+  good = @good_of(robot)
+  price = price_of(@market(good).latest(), robot) else panic("a robot lists every day")
+  stock = @ledger.stock(robot, good)
+  if count > stock { fail Refusal.short_of_stock(robot, stock) }
+  affordable = @ledger.affordable(:you, price)
+  if count > affordable { fail Refusal.too_dear(price, affordable) }
+
+  @ledger.trade(:you, robot, good, count, price)
+  price
+}
+
+// Everyone posts a price, the shoppers come, and then the robots restock.
+pub fn Game.play_day(edit self) -> List<Trading> {
+  require not @is_over()
+
+  @day += 1
+  var tradings = List<Trading>()
+  for edit market in @markets {
+    good = market.good
+    market.post(@prices[Int(good)])
+    shoppers = cast.deal_shoppers(@seed, @day, good)
+    visits = trading.open_for_the_day(edit @ledger, good, stalls(market), shoppers)
+    @squeezes.append(squeezes_in(visits, @day, good))
+    restock(edit @ledger, market)
+    tradings.push(Trading { good, visits })
+  }
+
+  tradings
+}
+
+pub fn stars_of(market: Market, seller: Seller) -> Int {
+  market.shops().first_where(shop => shop.seller == seller)?.stars else cast.player_stars
+}
+
+fn stalls(market: Market) -> List<Stall> {
+  yesterday = market.history[market.history.size - 2]
+  market.latest().map(listing => {
+    Stall(listing, stars_of(market, listing.seller), price_of(yesterday, listing.seller))
+  })
+}
+
+fn squeezes_in(visits: [Visit], day: Int, good: Good) -> List<Squeeze> {
+  visits.filter_map(visit => {
+    sale = try visit.sale
+    real = try sale.sourced
+    if real.seller != :you or not sale.is_at_a_loss() { return none }
+    Squeeze { day, good, robot: sale.seller, price: real.price }
+  })
+}
+
+fn restock(edit ledger: Ledger, market: Market) {
+  for shop in market.shops() {
+    wanted = shop.shelf - ledger.stock(shop.seller, market.good)
+    count = min(wanted, ledger.affordable(shop.seller, market.good.cost))
+    if count > 0 { ledger.buy_wholesale(shop.seller, market.good, count) }
+  }
+}
