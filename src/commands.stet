@@ -1,0 +1,56 @@
+// Reads a line that the player typed.
+import ./game { Count }
+import ./goods { Good }
+import ./money { Price, parse_price }
+import ./sellers { Seller }
+
+pub type Command =
+  | buy_wholesale(Good, Count)
+  | buy_from(Seller, Count)
+  | price(Good, Price)
+  | unlist(Good)
+  | next
+  | look
+  | help
+  | quit
+
+pub table Mistake | advice: Str {
+  unknown_command | "I don't know that command. Type help for the list."
+  unknown_good    | "The goods are pencil, eraser, notebook, ruler and stapler."
+  unknown_name    | "That isn't a good or a robot. Type look to see their names."
+  bad_count       | "The number to buy has to be a whole number, 1 or more."
+  bad_price       | "A price is in dollars and whole cents, from 0.01 to 92,233,720,368,547,758.07."
+  buy_usage       | "Try: buy 10 pencils, or buy 10 from ROBOT."
+  price_usage     | "Try: price pencil 2.40, or unlist pencil."
+}
+
+pub fn parse(line: Str) -> Command {
+  lowered = line.lower_ascii()
+  match lowered.words().list() {
+    ["buy", count, "from", robot] => :buy_from(parse_robot(robot), parse_count(count))
+    ["buy", count, good] if count[0].is_digit() =>
+      :buy_wholesale(parse_good(good), parse_count(count))
+    ["buy", ..] => fail Mistake.buy_usage
+    ["price", good, price] =>
+      :price(parse_good(good), parse_price(price) else fail Mistake.bad_price)
+    ["unlist", good] => :unlist(parse_good(good))
+    ["price" | "unlist", ..] => fail Mistake.price_usage
+    ["next" | "n"] => :next
+    ["look" | "l"] => :look
+    ["help" | "?"] => :help
+    ["quit"] => :quit
+    else => fail Mistake.unknown_command
+  }
+}
+
+fn find_good(word: Str) -> Good? {
+  Good.all.first_where(good => word == good.name or word == good.plural)
+}
+
+fn parse_good(word: Str) -> Good { find_good(word) else fail Mistake.unknown_good }
+
+fn parse_robot(word: Str) -> Seller { Seller.from_name(word) else fail Mistake.unknown_name }
+
+fn parse_count(word: Str) -> Count {
+  Count.of(word.to_int() else fail Mistake.bad_count) else fail Mistake.bad_count
+}

@@ -1,0 +1,26 @@
+test "each command is read, in any case and spacing" {
+  expect parse("buy 10 pencils") == :buy_wholesale(:pencil, 10)
+  expect parse("  Buy 3  from NIB ") == :buy_from(:nib, 3)
+  expect parse("price eraser $1,000.50") == :price(:eraser, 1000.50)
+  expect parse("unlist rulers") == :unlist(:ruler)
+  expect parse(each("next", "n")) == :next
+  expect parse(each("look", "l")) == :look
+  expect parse(each("help", "?")) == :help
+  expect parse("quit") == :quit
+}
+
+test "a mistake is named" {
+  expect parse(each("", "dance", "next please")) fails :unknown_command
+  expect parse(each("buy", "buy pencil 10", "buy -1 pencils")) fails :buy_usage
+  expect parse(
+    each("buy 0 pencils", "buy 1.5 pencils", "buy -1 from nib", "buy 99999999999999999999 pencils")
+  ) fails :bad_count
+  expect parse(each("buy 1 pony", "price pony 1", "unlist pony")) fails :unknown_good
+  expect parse("buy 1 from bob") fails :unknown_name
+  expect parse(each("price pencil 0", "price pencil 1.001")) fails :bad_price
+  expect parse(each("price pencil", "unlist")) fails :price_usage
+}
+
+test "the advice names every good" {
+  expect Mistake.unknown_good.advice.contains(each(Good.all).name)
+}
