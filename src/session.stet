@@ -1,0 +1,108 @@
+// Answers each line that the player types. It uses no ports, so a test can play a whole season.
+import ./commands { Command, Mistake }
+import ./game { Game, Refusal, prize_price, season_days }
+import ./money { dollars }
+import ./screens
+
+pub data Reply { text: Text, is_last: Bool = false }
+
+pub fn welcome(game: Game) -> Text {
+  introduction = """
+    THE MILLION DOLLAR PENCIL (season {game.seed})
+
+    You run a stationery stall for {season_days} days. Your rivals are robots, and each sets
+    its price from yesterday's listings by a formula that it keeps to itself.
+    No shopper will ever pay {dollars(prize_price)} for a pencil. Sell one for that anyway.
+
+    To begin, try: buy 6 pencils, then price pencil 2.40, then next.
+    Type help for the commands and the rules.
+    """
+  "{introduction}\n\n{screens.board(game)}"
+}
+
+const help = """
+  buy 10 pencils      buy from the wholesaler
+  buy 10 from ROBOT   buy a robot's stock, at its price on the board
+  price pencil 2.40   list at this price from tomorrow, until you change it
+  unlist pencil       take your listing down
+  next (or n)         open for a day
+  look (or l)         show the board again
+  quit                close early, and read the closing report
+
+  Robots see only yesterday's listings, yours included, and so do you.
+  Each shopper wants one item within budget: the cheapest, or the best rated.
+  Anyone may list without stock. To deliver, they buy the cheapest real item on
+  the board, since the wholesaler is shut by day. Once a day for each good, they
+  will do that at a loss, paying up to the price that they asked YESTERDAY.
+  That goes for you too. Your score is your cash, and leftover stock is worthless.
+  """
+
+pub fn respond(edit game: Game, line: Str) -> Reply {
+  if line.is_blank() { return Reply { text: "" } }
+
+  obey(edit game, commands.parse(line)) catch e {
+    say(match e {
+      Mistake(mistake) => mistake.advice
+      Refusal(refusal) => explain(refusal)
+    })
+  }
+}
+
+fn say(line: Str) -> Reply { Reply { text: "{line}\n" } }
+
+fn obey(edit game: Game, command: Command) -> Reply {
+  match command {
+    :buy_wholesale(good, count) => {
+      game.buy_wholesale(good, count)
+      say("Bought {good.counted(count)} for {dollars(good.cost * count)}. {cash_left(game)}")
+    }
+    :buy_from(robot, count) => {
+      price = game.buy_from(robot, count)
+      bought = game.good_of(robot).counted(count)
+      say("Bought {bought} from {robot.title} for {dollars(price * count)}. {cash_left(game)}")
+    }
+    :price(good, price) => {
+      game.set_price(good, price)
+      warning = if game.ledger.stock(:you, good) == 0 {
+        " You have none, so you'll buy one for each order."
+      } else {
+        ""
+      }
+
+      say("Your {good.plural} will be listed at {dollars(price)}.{warning}")
+    }
+    :unlist(good) => {
+      game.set_price(good, none)
+      say("Your {good.plural} won't be listed.")
+    }
+    :next => play_day(edit game)
+    :look => Reply { text: screens.board(game) }
+    :help => say(help)
+    :quit => close(game)
+  }
+}
+
+fn cash_left(game: Game) -> Text { "You have {dollars(game.cash())}." }
+
+fn play_day(edit game: Game) -> Reply {
+  tradings = game.play_day()
+  text = "{screens.news(game, tradings)}\n{screens.board(game)}"
+  if game.is_over() {
+    Reply { text: text + close(game).text, is_last: true }
+  } else {
+    Reply { text }
+  }
+}
+
+pub fn close(game: Game) -> Reply {
+  Reply { text: "\nYou close with {dollars(game.cash())}.\n", is_last: true }
+}
+
+fn explain(refusal: Refusal) -> Text {
+  match refusal {
+    :too_dear(each, affordable) =>
+      "At {dollars(each)} each, you can afford {affordable.with_commas()}."
+    :short_of_stock(robot, stock) => "{robot.title} has {stock.with_commas()} in stock."
+    :not_trading(seller) => "There's no robot called {seller.title} this season."
+  }
+}
