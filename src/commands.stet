@@ -1,5 +1,5 @@
 // Reads a line that the player typed.
-import ./game { Count }
+import ./game { Count, Topic }
 import ./goods { Good }
 import ./money { Price, parse_price }
 import ./sellers { Seller }
@@ -9,6 +9,7 @@ pub type Command =
   | buy_from(Seller, Count)
   | price(Good, Price)
   | unlist(Good)
+  | study(Topic)
   | next
   | look
   | help
@@ -22,6 +23,7 @@ pub table Mistake | advice: Str {
   bad_price       | "A price is in dollars and whole cents, from 0.01 to 92,233,720,368,547,758.07."
   buy_usage       | "Try: buy 10 pencils, or buy 10 from ROBOT."
   price_usage     | "Try: price pencil 2.40, or unlist pencil."
+  study_usage     | "Try: study pencil, or study ROBOT."
 }
 
 pub fn parse(line: Str) -> Command {
@@ -35,6 +37,8 @@ pub fn parse(line: Str) -> Command {
       :price(parse_good(good), parse_price(price) else fail Mistake.bad_price)
     ["unlist", good] => :unlist(parse_good(good))
     ["price" | "unlist", ..] => fail Mistake.price_usage
+    ["study", name] => :study(parse_topic(name))
+    ["study", ..] => fail Mistake.study_usage
     ["next" | "n"] => :next
     ["look" | "l"] => :look
     ["help" | "?"] => :help
@@ -50,6 +54,10 @@ fn find_good(word: Str) -> Good? {
 fn parse_good(word: Str) -> Good { find_good(word) else fail Mistake.unknown_good }
 
 fn parse_robot(word: Str) -> Seller { Seller.from_name(word) else fail Mistake.unknown_name }
+
+fn parse_topic(word: Str) -> Topic {
+  if find_good(word) is some(good) { :good(good) } else { :robot(parse_robot(word)) }
+}
 
 fn parse_count(word: Str) -> Count {
   Count.of(word.to_int() else fail Mistake.bad_count) else fail Mistake.bad_count

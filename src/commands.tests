@@ -6,6 +6,8 @@ test "each command is read, in any case and spacing" {
   expect parse(each("next", "n")) == :next
   expect parse(each("look", "l")) == :look
   expect parse(each("help", "?")) == :help
+  expect parse("study pencils") == :study(:good(:pencil))
+  expect parse("study Nib") == :study(:robot(:nib))
   expect parse("quit") == :quit
 }
 
@@ -16,7 +18,8 @@ test "a mistake is named" {
     each("buy 0 pencils", "buy 1.5 pencils", "buy -1 from nib", "buy 99999999999999999999 pencils")
   ) fails :bad_count
   expect parse(each("buy 1 pony", "price pony 1", "unlist pony")) fails :unknown_good
-  expect parse("buy 1 from bob") fails :unknown_name
+  expect parse(each("study", "study nib hard")) fails :study_usage
+  expect parse(each("buy 1 from bob", "study bob")) fails :unknown_name
   expect parse(each("price pencil 0", "price pencil 1.001")) fails :bad_price
   expect parse(each("price pencil", "unlist")) fails :price_usage
 }

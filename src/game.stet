@@ -16,7 +16,16 @@ const lead_in_days = 10
 
 pub type Count = Int where it >= 1
 
+// What the player can pay to study: a good's price history, or how one robot has moved.
+pub type Topic = good(Good) | robot(Seller)
+
+pub table fee(topic: Topic) -> Price {
+  :good(_)  => 2.00
+  :robot(_) => 3.00
+}
+
 pub type Refusal =
+  | fee_too_dear(Price)
   | too_dear(each: Price, affordable: Int)
   | short_of_stock(robot: Seller, stock: Size)
   | not_trading(Seller)
@@ -33,6 +42,7 @@ pub type Game {
   pub readonly markets: List<Market>,  // In the order of Good.all.
   pub readonly squeezes: List<Squeeze> = [],
   prices: [Price?; Good.all.size] = [none; Good.all.size],
+  studied_today: List<Topic> = [],
 }
 
 pub fn Game.new(seed: Int) -> Game {
@@ -100,11 +110,34 @@ pub fn Game.buy_from(edit self, robot: Seller, count: Count) -> Price {
   price
 }
 
+// Returns what was charged. Reading a study again on the same evening is free.
+pub fn Game.pay_to_study(edit self, topic: Topic) -> Cash {
+  claim if fails { identical(self, old self) }
+  claim if succeeds {
+    @studied_today.has(topic) and @cash() == (old self).cash() - result
+  }
+
+  claim if succeeds {
+    result == if (old @studied_today).has(topic) { 0 } else { fee(topic) }
+  }
+
+  claim every paid in old @studied_today { @studied_today.has(paid) }
+
+  if @studied_today.has(topic) { return 0 }
+  if topic is :robot(robot) { _ = @good_of(robot) }  // This fails if the robot isn't trading.
+  if fee(topic) > @cash() { fail Refusal.fee_too_dear(fee(topic)) }
+
+  @ledger.pay_fee(:you, fee(topic))
+  @studied_today.push(topic)
+  fee(topic)
+}
+
 // Everyone posts a price, the shoppers come, and then the robots restock.
 pub fn Game.play_day(edit self) -> List<Trading> {
   require not @is_over()
 
   @day += 1
+  @studied_today.clear()
   var tradings = List<Trading>()
   for edit market in @markets {
     good = market.good

@@ -20,6 +20,19 @@ test "stock is bought from a robot, which restocks only after the next day's tra
   expect game.ledger.stock(warehouse, :pencil) == 400
 }
 
+test "a study is paid for once each evening" {
+  var game = Game(1)
+  expect game.pay_to_study(:good(:pencil)) == 2.00
+  expect game.pay_to_study(:robot(game.warehouse())) == 3.00
+  expect game.pay_to_study(:good(:pencil)) == 0
+  _ = game.play_day()
+  expect game.pay_to_study(:good(:pencil)) == 2.00 and game.cash() == 13.00
+
+  game.buy_wholesale(:pencil, 22)
+  expect game.pay_to_study(:robot(game.warehouse())) fails :fee_too_dear(3.00)
+  expect game.pay_to_study(:good(:ruler)) == 2.00 and game.cash() == 0
+}
+
 test "the cheapest and best rated stall serves every shopper" {
   var game = Game(1)
   game.buy_wholesale(:pencil, 10)

@@ -1,8 +1,9 @@
 // Answers each line that the player types. It uses no ports, so a test can play a whole season.
 import ./commands { Command, Mistake }
-import ./game { Game, Refusal, prize_price, season_days }
+import ./game { Game, Refusal, Topic, fee, prize_price, season_days }
 import ./money { dollars }
 import ./screens
+import ./studies
 
 pub data Reply { text: Text, is_last: Bool = false }
 
@@ -20,22 +21,26 @@ pub fn welcome(game: Game) -> Text {
   "{introduction}\n\n{screens.board(game)}"
 }
 
-const help = """
-  buy 10 pencils      buy from the wholesaler
-  buy 10 from ROBOT   buy a robot's stock, at its price on the board
-  price pencil 2.40   list at this price from tomorrow, until you change it
-  unlist pencil       take your listing down
-  next (or n)         open for a day
-  look (or l)         show the board again
-  quit                close early, and read the closing report
-
-  Robots see only yesterday's listings, yours included, and so do you.
-  Each shopper wants one item within budget: the cheapest, or the best rated.
-  Anyone may list without stock. To deliver, they buy the cheapest real item on
-  the board, since the wholesaler is shut by day. Once a day for each good, they
-  will do that at a loss, paying up to the price that they asked YESTERDAY.
-  That goes for you too. Your score is your cash, and leftover stock is worthless.
+fn help() -> Text {
   """
+    buy 10 pencils      buy from the wholesaler
+    buy 10 from ROBOT   buy a robot's stock, at its price on the board
+    price pencil 2.40   list at this price from tomorrow, until you change it
+    unlist pencil       take your listing down
+    study pencil        pay {dollars(fee(:good(:pencil)))} for a good's whole price history
+    study ROBOT         pay {dollars(fee(:robot(:acme)))} to set a robot's prices against its rivals'
+    next (or n)         open for a day
+    look (or l)         show the board again
+    quit                close early, and read the closing report
+
+    Robots see only yesterday's listings, yours included, and so do you.
+    Each shopper wants one item within budget: the cheapest, or the best rated.
+    Anyone may list without stock. To deliver, they buy the cheapest real item on
+    the board, since the wholesaler is shut by day. Once a day for each good, they
+    will do that at a loss, paying up to the price that they asked YESTERDAY.
+    That goes for you too. Your score is your cash, and leftover stock is worthless.
+    """
+}
 
 pub fn respond(edit game: Game, line: Str) -> Reply {
   if line.is_blank() { return Reply { text: "" } }
@@ -75,14 +80,31 @@ fn obey(edit game: Game, command: Command) -> Reply {
       game.set_price(good, none)
       say("Your {good.plural} won't be listed.")
     }
+    :study(topic) => study(edit game, topic)
     :next => play_day(edit game)
     :look => Reply { text: screens.board(game) }
-    :help => say(help)
+    :help => say(help())
     :quit => close(game)
   }
 }
 
 fn cash_left(game: Game) -> Text { "You have {dollars(game.cash())}." }
+
+fn study(edit game: Game, topic: Topic) -> Reply {
+  charged = game.pay_to_study(topic)
+  findings = match topic {
+    :good(good) => studies.price_history(game.market(good))
+    :robot(robot) => studies.robot_ratios(game.market(game.good_of(robot)), robot)
+  }
+
+  receipt = if charged == 0 {
+    "You've already paid for this today."
+  } else {
+    "That cost {dollars(charged)}."
+  }
+
+  say("{findings}{receipt} {cash_left(game)}")
+}
 
 fn play_day(edit game: Game) -> Reply {
   tradings = game.play_day()
@@ -102,6 +124,7 @@ fn explain(refusal: Refusal) -> Text {
   match refusal {
     :too_dear(each, affordable) =>
       "At {dollars(each)} each, you can afford {affordable.with_commas()}."
+    :fee_too_dear(price) => "That study costs {dollars(price)}, which is more than you have."
     :short_of_stock(robot, stock) => "{robot.title} has {stock.with_commas()} in stock."
     :not_trading(seller) => "There's no robot called {seller.title} this season."
   }

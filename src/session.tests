@@ -3,6 +3,7 @@ test "a line that's refused is explained, and changes nothing" {
     ("buy 41 pencils", "At $0.50 each, you can afford 40.\n"),
     ("buy 1 from you", "There's no robot called You this season.\n"),
     ("price pencil", "Try: price pencil 2.40, or unlist pencil.\n"),
+    ("study you", "There's no robot called You this season.\n"),
     (" ", ""),
   )
   var game = Game(1)
