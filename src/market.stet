@@ -1,7 +1,7 @@
 // The robots that sell one good, and every price that has been listed for it.
 import ./goods { Good }
 import ./money { Cash, Price }
-import ./pricing { Formula, Listing }
+import ./pricing { Cause, Formula, Listing }
 import ./sellers { Seller }
 
 // What anyone can see of a robot. Each night it restocks to `shelf` items, which may be none.
@@ -50,6 +50,13 @@ pub fn Market.post(edit self, player_price: Price?) {
   var today = @robots.map(robot => robot.listing_after(@latest()))
   if player_price is some(price) { today.push(Listing { seller: :you, price }) }
   @history.push(today)
+}
+
+// Why the seller asked what it did. This gives formulas away, so it's for the closing report alone.
+pub fn Market.cause(self, position: Int, seller: Seller) -> Cause {
+  if position == 0 { return :chosen }
+  robot = @robots.first_where(robot => robot.shop.seller == seller) else return :chosen
+  robot.formula.quote(seller, @history[position - 1]).cause
 }
 
 pub fn price_of(listings: [Listing], seller: Seller) -> Price? {

@@ -1,0 +1,87 @@
+// Finds the bubbles in a market's history, and traces each back to its start.
+import ./market { Market, price_of }
+import ./money { Price }
+import ./sellers { Seller }
+
+// A robot's price is inflated above this many times the wholesale cost. No shopper has that much.
+const inflated_multiple = 20
+
+// One listing, at a position in the market's history.
+pub data Link { position: Int, seller: Seller, price: Price }
+
+// A listing, and those that it was copied from, newest first and a day apart.
+pub type Trail = List<Link> where it.size > 0
+
+// `trail` leads from the bubble's highest price, and `last_position` is its last inflated day.
+pub data Bubble { trail: Trail, last_position: Int }
+
+pub fn Bubble.peak(self) -> Link { @trail[0] }
+
+pub fn Bubble.start(self) -> Link { start_of(@trail) }
+
+// The lap nearest the peak that begins and ends with the same robot, newest first. There's none
+// if the robots only copied the player.
+pub fn Bubble.lap(self) -> [Link]? {
+  for end, link in @trail {
+    if @trail[..end].find_where(later => later.seller == link.seller) is some(begin) {
+      return @trail[begin..end + 1]
+    }
+  }
+
+  none
+}
+
+// A bubble is all the inflated prices that go back to the same start. Going by dates wouldn't do,
+// since the player can start one while another is still growing.
+pub fn find_bubbles(market: Market) -> List<Bubble> {
+  trails = inflated_links(market).map(link => trace_back(market, link))
+  by_robots = trails.filter(trail => start_of(trail).seller != :you)
+  by_player = trails.filter(trail => start_of(trail).seller == :you)
+  (gather(by_robots) + gather(by_player)).sorted_by(bubble => bubble.peak().position)
+}
+
+// A loop of n robots carries n trails, which start on consecutive days, so those count as one.
+fn gather(trails: [Trail]) -> List<Bubble> {
+  var bubbles = List<Bubble>(), previous_start: Int? = none
+  for trail in trails.sorted_by(trail => start_of(trail).position) {
+    start = start_of(trail).position
+    if previous_start is some(previous) and start <= previous + 1 {
+      edit bubble = bubbles[bubbles.size - 1]
+      bubble.last_position = max(bubble.last_position, trail[0].position)
+      if trail[0].price > bubble.peak().price { bubble.trail = trail }
+    } else {
+      bubbles.push(Bubble { trail, last_position: trail[0].position })
+    }
+
+    previous_start = start
+  }
+
+  bubbles
+}
+
+fn start_of(trail: Trail) -> Link { trail[trail.size - 1] }
+
+fn inflated_links(market: Market) -> List<Link> {
+  var links = List<Link>()
+  for position, listings in market.history {
+    for listing in listings {
+      if listing.seller != :you and listing.price > market.good.cost * inflated_multiple {
+        links.push(Link { position, seller: listing.seller, price: listing.price })
+      }
+    }
+  }
+
+  links
+}
+
+fn trace_back(market: Market, from: Link) -> Trail {
+  var trail: List<Link> = [from], link = from
+  while market.cause(link.position, link.seller) is :copied(seller) {
+    position = link.position - 1
+    price = price_of(market.history[position], seller) else panic("a robot copies a real listing")
+    link = Link { position, seller, price }
+    trail.push(link)
+  }
+
+  trail
+}

@@ -1,0 +1,69 @@
+import ./cast
+import ./goods { Good }
+import ./market { Robot, Shop }
+import ./pricing { Formula }
+
+// Acme triples the dearest listing up to $100, and Nib matches Acme. A pencil is inflated above
+// $10.
+fn pair_after(player_prices: [Price?]) -> Market {
+  shop = Shop { seller: :acme, stars: 5, shelf: 0, starting_cash: 0 }
+  var market = Market(:pencil, [
+    Robot { shop, formula: Formula { watch: :dearest, rate: 3, home: 2.00, ceiling: 100.00 } },
+    Robot {
+      shop: Shop { ..shop, seller: :nib },
+      formula: Formula { watch: :rival(:acme), home: 2.00 },
+    },
+  ])
+  for price in player_prices { market.post(price) }
+  market
+}
+
+test "a calm market has no bubbles" { expect find_bubbles(pair_after([none, none])).is_empty() }
+
+test "each spiral is one bubble, traced through its loop to its start" {
+  [first, second] = find_bubbles(pair_after(List.filled(12, none))) else panic("expected two")
+  expect first.peak() == Link { position: 5, seller: :acme, price: 54.00 }
+  expect first.start() == Link { position: 0, seller: :nib, price: 2.00 }
+  expect first.last_position == 7
+  expect first.lap()?.map(link => link.seller) == [Seller.acme, :nib, :acme]
+  expect second.start() == Link { position: 7, seller: :acme, price: 2.00 }
+}
+
+test "a bubble that the player starts during another is told apart" {
+  prices: List<Price?> = [none, 30.00, none, none, none, none]
+  [pumped, natural] = find_bubbles(pair_after(prices)) else panic("expected two")
+  expect natural.lap() is not none
+  expect pumped.peak() == Link { position: 3, seller: :acme, price: 90.00 }
+  expect pumped.start() == Link { position: 2, seller: :you, price: 30.00 }
+  expect pumped.lap() is none
+}
+
+test "every link is a real listing, and every inflated day is in a bubble" (
+  seed: Int,
+  good: Good,
+  player_cents: [u16?; 30],
+) {
+  var market = cast.deal_markets(seed).remove(Int(good))
+  for cents in player_cents {
+    market.post(cents.map(amount => Price.units(Int(amount) + 1)))
+  }
+
+  bubbles = find_bubbles(market)
+
+  for bubble in bubbles {
+    for age, link in bubble.trail {
+      expect link.position == bubble.peak().position - age
+      expect price_of(market.history[link.position], link.seller) == link.price
+    }
+  }
+
+  for position, listings in market.history {
+    for listing in listings.filter(
+      listing => listing.seller != :you and listing.price > good.cost * 20
+    ) {
+      expect bubbles.any(
+        bubble => position <= bubble.last_position and listing.price <= bubble.peak().price
+      )
+    }
+  }
+}
