@@ -52,6 +52,9 @@ pub fn Market.post(edit self, player_price: Price?) {
   @history.push(today)
 }
 
+// For the closing report alone.
+pub fn Market.revealed_robots(self) -> [Robot] { @robots }
+
 // Why the seller asked what it did. This gives formulas away, so it's for the closing report alone.
 pub fn Market.cause(self, position: Int, seller: Seller) -> Cause {
   if position == 0 { return :chosen }

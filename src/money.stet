@@ -3,6 +3,7 @@
 pub type Usd = Decimal(2)
 pub type Cash = Usd where it >= 0
 pub type Price = Usd where it > 0
+type Multiple = Decimal(3)
 
 pub fn dollars(amount: Usd) -> Text {
   if amount < 0 {
@@ -10,6 +11,12 @@ pub fn dollars(amount: Usd) -> Text {
   } else {
     "${amount.text().with_commas()}"
   }
+}
+
+// One price as a multiple of another, such as x1.270.
+pub fn ratio(price: Price, base: Price) -> Text {
+  multiple = Multiple.from_ratio(price.units, base.units, :half_up) else return "vast"
+  "x{multiple.text().with_commas()}"
 }
 
 // Reads a price such as 3, 2.50 or $1,000,000. A fraction of a cent is refused, and so is a comma

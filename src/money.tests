@@ -1,6 +1,8 @@
 expect dollars(0.05) == "$0.05"
 expect dollars(23698655.93) == "$23,698,655.93"
 expect dollars(-1200) == "-$1,200.00"
+expect ratio(3.00, 2.00) == "x1.500"
+expect ratio(92233720368547758.07, 0.01) == "vast"
 
 test "a price can be written in the usual ways" {
   expect parse_price("3") == 3.00

@@ -2,6 +2,7 @@
 import ./commands { Command, Mistake }
 import ./game { Game, Refusal, Topic, fee, prize_price, season_days }
 import ./money { dollars }
+import ./report
 import ./screens
 import ./studies
 
@@ -116,9 +117,8 @@ fn play_day(edit game: Game) -> Reply {
   }
 }
 
-pub fn close(game: Game) -> Reply {
-  Reply { text: "\nYou close with {dollars(game.cash())}.\n", is_last: true }
-}
+// The report gives the formulas away, so nothing can be played after it.
+pub fn close(game: Game) -> Reply { Reply { text: report.closing_report(game), is_last: true } }
 
 fn explain(refusal: Refusal) -> Text {
   match refusal {

@@ -3,13 +3,11 @@
 import unicode
 import ./game { day_at }
 import ./market { Market, price_of }
-import ./money { Price, dollars }
+import ./money { dollars, ratio }
 import ./pricing { Listing, Watch, watched }
 import ./sellers { Seller }
 
 const ratio_days = 10
-
-type Ratio = Decimal(3)
 
 pub fn price_history(market: Market) -> Text {
   sellers = sellers_in(market.history)
@@ -32,8 +30,11 @@ pub fn robot_ratios(market: Market, robot: Seller) -> Text {
   var rows: List<List<Text>> = [["DAY", "PRICE"] + suspects.map(heading)]
   for position in first..market.history.size {
     price = price_of(market.history[position], robot) else panic("a robot lists every day")
-    ratios =
-      suspects.map(suspect => ratio(price, watched(suspect, robot, market.history[position - 1])))
+    ratios = suspects.map(suspect => {
+      model = watched(suspect, robot, market.history[position - 1]) else return "-"
+      ratio(price, model.price)
+    })
+
     rows.push(["{day_at(position)}", dollars(price)] + ratios)
   }
 
@@ -53,12 +54,6 @@ fn heading(suspect: Watch) -> Text {
     :dearest => "dearest"
     :nobody => "nobody"
   }
-}
-
-fn ratio(price: Price, other: Listing?) -> Text {
-  listing = other else return "-"
-  multiple = Ratio.from_ratio(price.units, listing.price.units, :half_up) else return "vast"
-  "x{multiple.text().with_commas()}"
 }
 
 fn right_aligned(rows: [List<Text>]) -> Text {

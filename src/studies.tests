@@ -33,5 +33,3 @@ test "the column that a robot watches is the steady one" {
 
     """
 }
-
-expect ratio(92233720368547758.07, Listing { seller: :you, price: 0.01 }) == "vast"
