@@ -1,0 +1,111 @@
+// Shows that the prize can be won, by a player who knows the tricks but reads only the board.
+import ./game { Game, prize_price }
+import ./goods { Good }
+import ./market { price_of }
+import ./money { Price }
+import ./session
+
+fn say(edit game: Game, line: Str) { _ = session.respond(edit game, line) }
+
+// Undercuts the board, or asks what most shoppers can pay if the board is higher than that.
+fn trade_honestly(edit game: Game, good: Good) {
+  wanted = 5 - game.ledger.stock(:you, good)
+  count = min(wanted, game.ledger.affordable(:you, good.cost))
+  if count > 0 { say(edit game, "buy {count} {good.plural}") }
+
+  var price = good.cost * 6
+  for listing in game.market(good).latest() {
+    if listing.seller != :you and listing.price > good.cost * 2 {
+      price = min(price, listing.price - 0.01)
+    }
+  }
+
+  // A day unlisted after a high price keeps this stall from being squeezed itself.
+  is_exposed = game.price(good) is some(asked) and asked > good.cost * 6
+  say(edit game, if is_exposed { "unlist {good.name}" } else { "price {good.name} {price}" })
+}
+
+// Buys all the stock that would undercut `price`, and lists at that.
+fn corner(edit game: Game, good: Good, price: Price) {
+  for listing in copy game.market(good).latest() {
+    stock = game.ledger.stock(listing.seller, good)
+    if listing.seller != :you and listing.price < price and stock > 0 {
+      say(edit game, "buy {stock} from {listing.seller.name}")
+    }
+  }
+
+  say(edit game, "price {good.name} {price}")
+}
+
+// The price of the first robot that never has stock.
+fn middleman_price(game: Game, good: Good) -> Price {
+  market = game.market(good)
+  shop = market.shops().first_where(shop => shop.shelf == 0) else panic("each good has a middleman")
+  price_of(market.latest(), shop.seller) else panic("a robot lists every day")
+}
+
+// Lures the middleman up, lets it fall, and sells to it as it does.
+fn milk_the_sleeper(edit game: Game, good: Good) {
+  bait = good.cost * 280
+  asked_by_robot = middleman_price(game, good)
+  if game.price(good) is none and asked_by_robot > bait {
+    corner(edit game, good, asked_by_robot)
+  } else if asked_by_robot > bait {
+    say(edit game, "unlist {good.name}")
+  } else {
+    say(edit game, "price {good.name} {bait}")
+  }
+}
+
+// Lures the pencil past a million, pushes it through its ceiling, and corners the crash.
+fn chase_the_prize(edit game: Game) {
+  match game.price(:pencil) {
+    some(9_000_000) if middleman_price(game, :pencil) > 1_010_000 =>
+      corner(edit game, :pencil, prize_price)
+    some(500_000) => say(edit game, "price pencil 9,000,000")
+    else => say(edit game, "price pencil 500,000")
+  }
+}
+
+fn day_of_victory(seed: Int) -> Int? {
+  var game = Game(seed)
+  calm = game.markets.first_where(market => market.history.all(day => day == market.latest()))
+  sleeper = calm?.good else panic("one market is calm until it's poked")
+
+  while not game.is_over() {
+    is_rich = game.cash() >= 1100 or game.price(:pencil) is some(price) and price >= 500_000
+    big_squeezes = game.squeezes.count(squeeze => squeeze.price > sleeper.cost * 200)
+    for good in Good.all {
+      if good == :pencil and is_rich {
+        chase_the_prize(edit game)
+      } else if good == sleeper
+          and not is_rich
+          and game.cash() >= good.cost * 100
+          and big_squeezes < 3 {
+        milk_the_sleeper(edit game, good)
+      } else {
+        trade_honestly(edit game, good)
+      }
+    }
+
+    say(edit game, "next")
+    if game.prize_sale() is some(sale) { return sale.day }
+  }
+
+  none
+}
+
+test "the million dollar pencil can be sold in each of the first 400 seasons" {
+  expect day_of_victory(each(0..400)) is not none
+}
+
+test "it can be sold in any other season too" (seed: Int) {
+  expect day_of_victory(seed) is not none
+}
+
+test "left alone, the pencil passes a million and crashes within the season" (seed: Int) {
+  var game = Game(seed)
+  while middleman_price(game, :pencil) < prize_price { _ = game.play_day() }
+  while middleman_price(game, :pencil) >= prize_price { _ = game.play_day() }
+  expect game.day >= 20
+}
