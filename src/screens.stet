@@ -66,8 +66,17 @@ pub fn news(game: Game, tradings: [Trading]) -> Text {
     for line in stories(trading.good, trading.visits) { text.add("{trading.good.name}: {line}\n") }
   }
 
+  if game.prize_sale() is some(sale) and sale.day == game.day { text.add("\n{prize_pencil}\n") }
+
   text
 }
+
+const prize_pencil = """
+     .--.------------------------------------------.
+     |  |    YOU SOLD THE MILLION DOLLAR PENCIL     >>
+     '--'------------------------------------------'
+  Play on for a bigger fortune, or quit to read the report.
+  """
 
 fn stories(good: Good, visits: [Visit]) -> List<Text> {
   // Shoppers who were served alike share a line.

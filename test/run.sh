@@ -22,3 +22,21 @@ expect_text 'You close with $20.00'
 { head -c 10000000 /dev/zero | tr '\0' '\377'; printf '\nbuy 1 ruler\n'; } | "$PROGRAM" --seed 1 > out
 expect_text "I don't know that command."
 expect_text 'Bought 1 ruler'
+
+# A win in season 1. Foolscap marks up the dearest ruler, and Legible the dearest pencil.
+squeeze_rulers() {
+  printf 'price ruler 345\nnext\nunlist ruler\nnext\n'
+  printf 'buy 12 from Ream\nbuy 3 from Jotter\nprice ruler 427\nnext\n'
+}
+
+{
+  printf 'buy 16 notebooks\nprice notebook 6\nnext\nnext\nunlist notebook\n'
+  printf 'price notebook 327\nnext\nnext\nunlist notebook\n'
+  squeeze_rulers
+  squeeze_rulers
+  printf 'price pencil 500,000\nnext\nprice pencil 9,000,000\nnext\n'
+  printf 'buy 400 from Tally\nprice pencil 1,000,000\nnext\nquit\n'
+} | "$PROGRAM" --seed 1 > out
+expect_text 'SQUEEZE! Legible sold 1 pencil at $3.06, had none, and paid you $1,000,000.00 for it!'
+expect_text 'Play on for a bigger fortune'
+expect_text 'YOU SOLD THE MILLION DOLLAR PENCIL, to Legible on day 13.'
