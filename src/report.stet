@@ -45,7 +45,12 @@ fn bubble_lines(bubble: Bubble, history_size: Int) -> List<Text> {
   peak = bubble.peak()
   start = bubble.start()
   burst = bubble.last_position + 1
-  ending = if burst == history_size { "never burst" } else { "was gone by day {day_at(burst)}" }
+  ending = if burst == history_size {
+    "lasted to the close"
+  } else {
+    "was gone by day {day_at(burst)}"
+  }
+
   [
     "  Bubble: {peak.seller.title} reached {dollars(peak.price)} on day {day_at(peak.position)}. It {ending}.",
     "    Start: {name_of(start.seller)} asked {dollars(start.price)} on day {day_at(start.position)}.",

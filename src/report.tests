@@ -18,7 +18,7 @@ test "a bubble is told with its peak, its start and its loop" {
     "    Loop: Acme copied Nib, who copied Acme, x1.800 every 2 days.",
   ]
   expect bubble_lines(Bubble { trail: trail[2..], last_position: 11 }, 12) == [
-    "  Bubble: Acme reached $50.00 on day 1. It never burst.",
+    "  Bubble: Acme reached $50.00 on day 1. It lasted to the close.",
     "    Start: you asked $25.00 on day 0.",
     "    No full loop: Acme copied you.",
   ]

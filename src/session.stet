@@ -38,8 +38,9 @@ fn help() -> Text {
     Each shopper wants one item within budget: the cheapest, or the best rated.
     Anyone may list without stock. To deliver, they buy the cheapest real item on
     the board, since the wholesaler is shut by day. Once a day for each good, they
-    will do that at a loss, paying up to the price that they asked YESTERDAY.
-    That goes for you too. Your score is your cash, and leftover stock is worthless.
+    will do that at a loss, paying up to the price that they asked YESTERDAY, if
+    they have the cash. That goes for you too.
+    Your score is your cash. Leftover stock is worthless.
     """
 }
 
