@@ -6,3 +6,5 @@ limits src/main.stet
   // The formulas stay hidden until the season is over.
   only src/bubbles may use src/market.Market.cause
   only src/report may use src/market.Market.revealed_robots
+  // Shoppers' money only comes in through the code that's proved to keep to their budgets.
+  only src/trading may use src/ledger.Ledger.sell
