@@ -15,3 +15,21 @@
 5. A command that's refused costs me nothing, and I don't pay twice in a day for the same study.
 6. The formulas stay hidden until the closing report, and the loops that it shows really happened.
 7. The million dollar pencil can be sold in every season.
+
+## Other rules
+- Robots reprice for ten days before day 0 with no trading, so histories begin at day -10.
+- A day goes: everyone posts, shoppers buy, robots restock from the wholesaler as far as their cash
+  goes. So stock that you buy from a robot is missing for the whole of the next day.
+- Each good has 4 to 7 shoppers a day, with budgets of 2 to 16 times its wholesale cost. They depend
+  on the seed alone. The first always has at least 10 times, and wants the best rated stall.
+- You have four stars, robots with stock three, and robots without five. Shoppers break a tie in
+  price by stars, and in stars by price. A seller that needs a real item prefers a robot's to yours
+  at the same price.
+- A seller that has sold out stays listed, and is then a seller without stock. The shopper's money
+  counts toward what it can pay.
+- A shopper whose order is canceled tries the next stall within budget.
+- The only limit on your price is what can be counted, $92,233,720,368,547,758.07.
+- The board says CRASH when a price is a quarter of yesterday's or less.
+- A bubble is all the robots' prices above 20 times wholesale that trace back to the same start.
+  Starts on consecutive days count as one, but yours are kept apart from the robots'.
+- The season goes on after the prize is won. Nothing is saved.
