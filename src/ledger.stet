@@ -37,6 +37,8 @@ pub fn Ledger.delivered_count(self, good: Good) -> Size { @delivered[Int(good)] 
 
 // How many items the seller has the cash for. Dividing can't overflow, whatever count is asked for.
 pub fn Ledger.affordable(self, seller: Seller, price: Price) -> Int {
+  claim result * price.units <= @cash(seller).units < (result + 1) * price.units
+
   @cash(seller).units / price.units
 }
 
