@@ -52,8 +52,8 @@ fn bubble_lines(bubble: Bubble, history_size: Int) -> List<Text> {
   }
 
   [
-    "  Bubble: {peak.seller.title} reached {dollars(peak.price)} on day {day_at(peak.position)}. It {ending}.",
-    "    Start: {name_of(start.seller)} asked {dollars(start.price)} on day {day_at(start.position)}.",
+    "  Bubble: {peak.seller.title} reached {price_and_day(peak)}. It {ending}.",
+    "    Start: {name_of(start.seller)} asked {price_and_day(start)}.",
     match bubble.lap() {
       some(lap) => "    Loop: {chain(lap)}, {lap_gain(lap)} every {lap.size - 1} days."
       none => "    No full loop: {chain(bubble.trail)}."
@@ -61,10 +61,13 @@ fn bubble_lines(bubble: Bubble, history_size: Int) -> List<Text> {
   ]
 }
 
+fn price_and_day(link: Link) -> Text { "{dollars(link.price)} on day {day_at(link.position)}" }
+
 // As in "Nib copied Acme, who copied Nib".
 fn chain(links: [Link]) -> Text {
   if links.size == 1 { return "{links[0].seller.title} copied nobody" }
-  "{links[0].seller.title} copied {links[1..].map(link => name_of(link.seller)).join(", who copied ")}"
+  models = links[1..].map(link => name_of(link.seller))
+  "{links[0].seller.title} copied {models.join(", who copied ")}"
 }
 
 fn lap_gain(lap: [Link]) -> Text { ratio(lap[0].price, lap[lap.size - 1].price) }
@@ -72,9 +75,9 @@ fn lap_gain(lap: [Link]) -> Text { ratio(lap[0].price, lap[lap.size - 1].price) 
 fn result_lines(game: Game) -> List<Text> {
   var lines: List<Text> = ["YOUR STALL"]
   if game.squeezes.max_by(squeeze => squeeze.price) is some(best) {
-    lines.push(
-      "  You made {game.squeezes.size.with_noun("squeeze", "squeezes")}. In the best, {best.robot.title} paid you {dollars(best.price)} on day {best.day}."
-    )
+    tally = game.squeezes.size.with_noun("squeeze", "squeezes")
+    payment = "{best.robot.title} paid you {dollars(best.price)} on day {best.day}"
+    lines.push("  You made {tally}. In the best, {payment}.")
   } else {
     lines.push("  You never squeezed a robot. When one with no stock crashes, it still has to")
     lines.push("  deliver. Be the cheapest seller with a real item that day, and ask a lot.")
