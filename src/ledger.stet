@@ -25,6 +25,32 @@ pub type Ledger {
     @accounts.sum(account => account.stock[good]) + @delivered[good] == @supplied[good]
   }
 
+  // Money comes in only as starting cash or from a shopper, and leaves only for stock or a study.
+  claim every method except [invest] { @invested == old @invested }
+  claim every method except [sell] { @paid_by_shoppers == old @paid_by_shoppers }
+  claim every method except [pay_fee, buy_wholesale] {
+    @paid_to_suppliers == old @paid_to_suppliers
+  }
+
+// The seller has gained this many cents and items of one good, and nothing else of its has changed.
+pub spec fn gained(
+  before: Ledger,
+  after: Ledger,
+  seller: Seller,
+  cents: Int,
+  good: Good,
+  items: Int,
+) -> Bool {
+  after.cash(seller).units == before.cash(seller).units + cents and every each: Good {
+    after.stock(seller, each) == before.stock(seller, each) + if each == good { items } else { 0 }
+  }
+}
+
+pub spec fn is_untouched(before: Ledger, after: Ledger, seller: Seller) -> Bool {
+  after.cash(seller) == before.cash(seller)
+    and every good: Good { after.stock(seller, good) == before.stock(seller, good) }
+}
+
 pub fn Ledger.new() -> Ledger { Ledger { accounts: [Account {}; Seller.all.size] } }
 
 pub fn Ledger.cash(self, seller: Seller) -> Cash { @accounts[Int(seller)].cash }
@@ -44,6 +70,8 @@ pub fn Ledger.affordable(self, seller: Seller, price: Price) -> Int {
 
 // Gives a seller its starting cash.
 pub fn Ledger.invest(edit self, seller: Seller, amount: Cash) {
+  claim @invested == old @invested + amount
+
   @accounts[Int(seller)].cash += amount
   @invested += amount
 }
@@ -51,6 +79,10 @@ pub fn Ledger.invest(edit self, seller: Seller, amount: Cash) {
 pub fn Ledger.pay_fee(edit self, seller: Seller, fee: Price) {
   proved require fee <= @cash(seller)
   claim @cash(seller) == old @cash(seller) - fee
+  claim every other: Seller { other == seller or @cash(other) == (old self).cash(other) }
+  claim every anyone: Seller {
+    every good: Good { @stock(anyone, good) == (old self).stock(anyone, good) }
+  }
 
   @accounts[Int(seller)].cash -= fee
   @paid_to_suppliers += fee
@@ -58,8 +90,8 @@ pub fn Ledger.pay_fee(edit self, seller: Seller, fee: Price) {
 
 pub fn Ledger.buy_wholesale(edit self, buyer: Seller, good: Good, count: Size) {
   proved require count <= @affordable(buyer, good.cost)
-  claim @cash(buyer) == old @cash(buyer) - good.cost * count
-  claim @stock(buyer, good) == old @stock(buyer, good) + count
+  claim gained(old self, self, buyer, -good.cost.units * count, good, count)
+  claim every other: Seller { other == buyer or is_untouched(old self, self, other) }
 
   total = good.cost * count
   @accounts[Int(buyer)].cash -= total
@@ -78,10 +110,11 @@ pub fn Ledger.trade(
 ) {
   proved require buyer != seller
   proved require count <= @stock(seller, good) and count <= @affordable(buyer, price)
-  claim @cash(buyer) == old @cash(buyer) - price * count
-  claim @cash(seller) == old @cash(seller) + price * count
-  claim @stock(buyer, good) == old @stock(buyer, good) + count
-  claim @stock(seller, good) == old @stock(seller, good) - count
+  claim gained(old self, self, buyer, -price.units * count, good, count)
+  claim gained(old self, self, seller, price.units * count, good, -count)
+  claim every other: Seller {
+    other == buyer or other == seller or is_untouched(old self, self, other)
+  }
 
   total = price * count
   @accounts[Int(buyer)].cash -= total
@@ -102,6 +135,17 @@ pub fn Ledger.sell(edit self, seller: Seller, good: Good, price: Price, source: 
 
   claim @paid_by_shoppers == old @paid_by_shoppers + price
   claim @delivered_count(good) == old @delivered_count(good) + 1
+
+  // The seller gets the shopper's money, and pays its source, whose shelf the item comes from.
+  claim match source {
+    none => gained(old self, self, seller, price.units, good, -1)
+    some(real) => gained(old self, self, seller, price.units - real.price.units, good, 0)
+      and gained(old self, self, real.seller, real.price.units, good, -1)
+  }
+
+  claim every other: Seller {
+    other == seller or other == source?.seller or is_untouched(old self, self, other)
+  }
 
   @accounts[Int(seller)].cash += price
   @paid_by_shoppers += price
