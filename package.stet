@@ -6,5 +6,7 @@ limits src/main.stet
   // The formulas stay hidden until the season is over.
   only src/bubbles may use src/market.Market.cause
   only src/report may use src/market.Market.revealed_robots
+  // Starting cash is only handed out by the game, which is proved to do that before day 1 alone.
+  only src/game may use src/ledger.Ledger.invest
   // Shoppers' money only comes in through the code that's proved to keep to their budgets.
   only src/trading may use src/ledger.Ledger.sell

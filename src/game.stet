@@ -44,6 +44,14 @@ pub type Game {
   prices: [Price?; Good.all.size] = [none; Good.all.size],
   studied_today: List<Topic> = [],
 }
+  // Beyond what the sellers start with, the only money that comes in is what shoppers pay by day.
+  claim @ledger.invested.units == starting_cash.units + @markets.sum(starting_cents)
+  claim every method { @ledger.invested == old @ledger.invested }
+  claim every method except [play_day] { @ledger.paid_by_shoppers == old @ledger.paid_by_shoppers }
+
+spec fn starting_cents(market: Market) -> Int {
+  market.shops().sum(shop => shop.starting_cash.units)
+}
 
 pub fn Game.new(seed: Int) -> Game {
   var ledger = Ledger(), markets = cast.deal_markets(seed)
@@ -173,9 +181,28 @@ fn squeezes_in(visits: [Visit], day: Int, good: Good) -> List<Squeeze> {
 }
 
 fn restock(edit ledger: Ledger, market: Market) {
+  claim ledger.invested == old ledger.invested
+  claim ledger.paid_by_shoppers == old ledger.paid_by_shoppers
+
+  // Restocking only turns cash into stock, at the wholesale cost.
+  claim every seller: Seller {
+    worth(ledger, seller, market.good) == worth(old ledger, seller, market.good)
+  }
+
+  // A shelf is only left short if its robot can't pay for one more item.
+  claim every shop in market.shops() {
+    ledger.stock(shop.seller, market.good) >= shop.shelf
+      or ledger.cash(shop.seller) < market.good.cost
+  }
+
   for shop in market.shops() {
     wanted = shop.shelf - ledger.stock(shop.seller, market.good)
     count = min(wanted, ledger.affordable(shop.seller, market.good.cost))
     if count > 0 { ledger.buy_wholesale(shop.seller, market.good, count) }
   }
+}
+
+// A seller's cash plus what its stock of one good costs wholesale, in cents.
+spec fn worth(ledger: Ledger, seller: Seller, good: Good) -> Int {
+  ledger.cash(seller).units + ledger.stock(seller, good) * good.cost.units
 }
