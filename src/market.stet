@@ -18,6 +18,25 @@ pub type Market {
   claim @history.size > 0
   // Every price that a robot has asked since it opened is its formula's answer to the day before.
   claim every day in 1..@history.size { obeys_formulas(@robots, @history[day - 1], @history[day]) }
+  // Nobody is listed twice, so a name picks out one price.
+  claim are_told_apart(@robots)
+  claim every listings in @history { lists_robots_then_player(@robots, listings) }
+  // A formula is fixed for good, and so is a price once it's posted.
+  claim every method { @good == old @good and @robots == old @robots }
+  claim every method { (old @history).is_prefix_of(@history) }
+
+fn are_told_apart(robots: [Robot]) -> Bool {
+  every at, robot in robots {
+    robot.shop.seller != :you
+      and every earlier in 0..at { robots[earlier].shop.seller != robot.shop.seller }
+  }
+}
+
+spec fn lists_robots_then_player(robots: [Robot], listings: [Listing]) -> Bool {
+  robots.size <= listings.size <= robots.size + 1 and every at, listing in listings {
+    listing.seller == if at < robots.size { robots[at].shop.seller } else { Seller.you }
+  }
+}
 
 spec fn obeys_formulas(robots: [Robot], yesterday: [Listing], today: [Listing]) -> Bool {
   today.size >= robots.size and every at, robot in robots {
@@ -29,6 +48,8 @@ spec fn obeys_formulas(robots: [Robot], yesterday: [Listing], today: [Listing]) 
 // The robots open one after another, each looking at those before it. That starts a loop in step,
 // so that it crashes all at once, and doesn't flicker between high and low ever after.
 pub fn Market.new(good: Good, take robots: List<Robot>) -> Market {
+  require are_told_apart(robots)
+
   var opening = List<Listing>()
   for robot in robots { opening.push(robot.listing_after(opening)) }
   Market { good, robots, history: [opening] }
@@ -46,6 +67,7 @@ pub fn Market.shops(self) -> List<Shop> { @robots.map(robot => robot.shop) }
 pub fn Market.post(edit self, player_price: Price?) {
   claim @robots == old @robots
   claim @history.size == old @history.size + 1 and @history[..old @history.size] == old @history
+  claim price_of(@latest(), :you) == player_price
 
   var today = @robots.map(robot => robot.listing_after(@latest()))
   if player_price is some(price) { today.push(Listing { seller: :you, price }) }
@@ -63,5 +85,10 @@ pub fn Market.cause(self, position: Int, seller: Seller) -> Cause {
 }
 
 pub fn price_of(listings: [Listing], seller: Seller) -> Price? {
+  claim match result {
+    some(price) => listings.has(Listing { seller, price })
+    none => every listing in listings { listing.seller != seller }
+  }
+
   listings.first_where(listing => listing.seller == seller)?.price
 }
