@@ -1,6 +1,7 @@
 // Finds the bubbles in a market's history, and traces each back to its start.
 import ./market { Market, price_of }
 import ./money { Price }
+import ./pricing { Listing }
 import ./sellers { Seller }
 
 // A robot's price is inflated above this many times the wholesale cost. No shopper has that much.
@@ -15,6 +16,26 @@ pub type Trail = List<Link> where it.size > 0
 // `trail` leads from the bubble's highest price, and `last_position` is its last inflated day.
 pub data Bubble { trail: Trail, last_position: Int }
 
+// Each link was really listed, and really copied from the next. The last wasn't copied from anyone.
+spec fn really_happened(market: Market, trail: [Link]) -> Bool {
+  trail.size > 0 and is_chain_of_copies(market, trail) and every model: Listing {
+    not market.is_copy(trail[trail.size - 1].position, listing_of(trail[trail.size - 1]), model)
+  }
+}
+
+spec fn is_chain_of_copies(market: Market, links: [Link]) -> Bool {
+  (every link in links { was_listed(market, link) }) and every at in 1..links.size {
+    links[at].position == links[at - 1].position - 1
+      and market.is_copy(links[at - 1].position, listing_of(links[at - 1]), listing_of(links[at]))
+  }
+}
+
+spec fn was_listed(market: Market, link: Link) -> Bool {
+  0 <= link.position < market.history.size and market.history[link.position].has(listing_of(link))
+}
+
+spec fn listing_of(link: Link) -> Listing { Listing { seller: link.seller, price: link.price } }
+
 pub fn Bubble.peak(self) -> Link { @trail[0] }
 
 pub fn Bubble.start(self) -> Link { start_of(@trail) }
@@ -22,6 +43,15 @@ pub fn Bubble.start(self) -> Link { start_of(@trail) }
 // The lap nearest the peak that begins and ends with the same robot, newest first. There's none
 // if the robots only copied the player.
 pub fn Bubble.lap(self) -> [Link]? {
+  claim match result {
+    some(lap) => lap.size > 1
+      and lap[0].seller == lap[lap.size - 1].seller
+      and any begin in 0..=@trail.size - lap.size { lap == @trail[begin..begin + lap.size] }
+    none => every end, link in @trail {
+      every at in 0..end { @trail[at].seller != link.seller }
+    }
+  }
+
   for end, link in @trail {
     if @trail[..end].find_where(later => later.seller == link.seller) is some(begin) {
       return @trail[begin..end + 1]
@@ -34,6 +64,8 @@ pub fn Bubble.lap(self) -> [Link]? {
 // A bubble is all the inflated prices that go back to the same start. Going by dates wouldn't do,
 // since the player can start one while another is still growing.
 pub fn find_bubbles(market: Market) -> List<Bubble> {
+  claim every bubble in result { really_happened(market, bubble.trail) }
+
   trails = inflated_links(market).map(link => trace_back(market, link))
   by_robots = trails.filter(trail => start_of(trail).seller != :you)
   by_player = trails.filter(trail => start_of(trail).seller == :you)
@@ -42,6 +74,8 @@ pub fn find_bubbles(market: Market) -> List<Bubble> {
 
 // A loop of n robots carries n trails, which start on consecutive days, so those count as one.
 fn gather(trails: [Trail]) -> List<Bubble> {
+  claim every bubble in result { trails.has(bubble.trail) }
+
   var bubbles = List<Bubble>(), previous_start: Int? = none
   for trail in trails.sorted_by(trail => start_of(trail).position) {
     start = start_of(trail).position
@@ -62,6 +96,8 @@ fn gather(trails: [Trail]) -> List<Bubble> {
 fn start_of(trail: Trail) -> Link { trail[trail.size - 1] }
 
 fn inflated_links(market: Market) -> List<Link> {
+  claim every link in result { was_listed(market, link) }
+
   var links = List<Link>()
   for position, listings in market.history {
     for listing in listings {
@@ -75,8 +111,14 @@ fn inflated_links(market: Market) -> List<Link> {
 }
 
 fn trace_back(market: Market, from: Link) -> Trail {
+  proved require was_listed(market, from)
+  claim result[0] == from and really_happened(market, result)
+
   var trail: List<Link> = [from], link = from
   while market.cause(link.position, link.seller) is :copied(seller) {
+    invariant trail.size > 0 and trail[0] == from and trail[trail.size - 1] == link
+    invariant is_chain_of_copies(market, trail)
+
     position = link.position - 1
     price = price_of(market.history[position], seller) else panic("a robot copies a real listing")
     link = Link { position, seller, price }

@@ -38,6 +38,14 @@ test "a bubble that the player starts during another is told apart" {
   expect pumped.lap() is none
 }
 
+test "a reset that the player causes starts a new trail, however high the player listed" {
+  var prices = List.filled<Price?>(9, none)
+  prices[3] = each(Price(34), 100, 9_000_000)
+  [_, second] = find_bubbles(pair_after(prices)) else panic("expected two")
+  expect second.peak() == Link { position: 9, seller: :acme, price: 18.00 }
+  expect second.start() == Link { position: 5, seller: :acme, price: 2.00 }
+}
+
 test "every link is a real listing, and every inflated day is in a bubble" (
   seed: Int,
   good: Good,

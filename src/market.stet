@@ -77,8 +77,29 @@ pub fn Market.post(edit self, player_price: Price?) {
 // For the closing report alone.
 pub fn Market.revealed_robots(self) -> [Robot] { @robots }
 
+// The listing at this position is a robot's, which worked it out from `model` of the day before.
+pub spec fn Market.is_copy(self, position: Int, listing: Listing, model: Listing) -> Bool {
+  0 < position < @history.size and any robot in @robots {
+    robot.shop.seller == listing.seller
+      and robot.formula.copies(listing.seller, @history[position - 1], model, listing.price)
+  }
+}
+
 // Why the seller asked what it did. This gives formulas away, so it's for the closing report alone.
 pub fn Market.cause(self, position: Int, seller: Seller) -> Cause {
+  proved require 0 <= position < @history.size
+
+  // It names a seller just when the price was copied, and names the one that it was copied from.
+  claim every listing in @history[position] {
+    if listing.seller == seller {
+      match result {
+        :copied(copied) => price_of(@history[position - 1], copied) is some(price)
+          and @is_copy(position, listing, Listing { seller: copied, price })
+        :chosen | :reset => every model: Listing { not @is_copy(position, listing, model) }
+      }
+    }
+  }
+
   if position == 0 { return :chosen }
   robot = @robots.first_where(robot => robot.shop.seller == seller) else return :chosen
   robot.formula.quote(seller, @history[position - 1]).cause

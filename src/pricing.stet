@@ -64,6 +64,19 @@ spec fn is_in_band(formula: Formula, cents: Int) -> Bool {
     and if formula.ceiling is some(ceiling) { cents <= ceiling.units }
 }
 
+// The robot was watching `model`, and `price` is that one times its rate, with no reset.
+pub spec fn Formula.copies(
+  self,
+  robot: Seller,
+  yesterday: [Listing],
+  model: Listing,
+  price: Price,
+) -> Bool {
+  watched(@watch, robot, yesterday) == model
+    and price.units == scaled_cents(model.price, @rate)
+    and is_in_band(self, price.units)
+}
+
 pub fn Formula.quote(self, robot: Seller, yesterday: [Listing]) -> Quote {
   claim match watched(@watch, robot, yesterday) {
     none => result == Quote { price: @home, cause: :chosen }
