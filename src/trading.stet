@@ -1,6 +1,6 @@
 // A day's shopping for one good: who buys from whom, and how sellers without stock deliver.
 import ./goods { Good }
-import ./ledger { Ledger }
+import ./ledger { Ledger, gained }
 import ./money { Price }
 import ./pricing { Listing }
 import ./sellers { Seller }
@@ -22,6 +22,10 @@ pub data Visit { shopper: Shopper, canceled: List<Canceled>, sale: Sale? }
 // Sellers believe their own prices, so on the day of a crash one that has no stock will still pay
 // what it was asking yesterday. That loss is where the player's fortunes come from.
 pub fn Stall.new(listing: Listing, stars: Int, yesterday: Price?) -> Stall {
+  claim result.seller == listing.seller and result.price == listing.price and result.stars == stars
+  claim result.limit
+    == if yesterday is some(was) and was > listing.price { was } else { listing.price }
+
   limit = max(listing.price, yesterday else listing.price)
   Stall { seller: listing.seller, stars, price: listing.price, limit }
 }
@@ -60,6 +64,50 @@ spec fn paid_cents(visit: Visit) -> Int {
   if visit.sale is some(sale) { sale.price.units } else { 0 }
 }
 
+// What a visit brings one seller, in cents, whether as the shopper's stall or as its source.
+pub spec fn takings(visit: Visit, seller: Seller) -> Int {
+  sale = visit.sale else return 0
+  passed_on = if sale.sourced is some(real) { real.price.units } else { 0 }
+  (if sale.seller == seller { sale.price.units - passed_on } else { 0 })
+    + (if sale.sourced?.seller == seller { passed_on } else { 0 })
+}
+
+// How many items a visit takes off one seller's shelf.
+pub spec fn items_taken(visit: Visit, seller: Seller) -> Int {
+  Int(visit.sale is some(sale) and (sale.sourced?.seller else sale.seller) == seller)
+}
+
+// A tie in price is broken by the most stars, and a tie in stars by the lowest price.
+spec fn Shopper.prefers(self, one: Stall, other: Stall) -> Bool {
+  if @is_picky {
+    one.stars > other.stars or (one.stars == other.stars and one.price < other.price)
+  } else {
+    one.price < other.price or (one.price == other.price and one.stars > other.stars)
+  }
+}
+
+spec fn can_pay(ledger: Ledger, stall: Stall, cost: Price) -> Bool {
+  cost <= stall.limit and cost.units <= ledger.cash(stall.seller).units + stall.price.units
+}
+
+spec fn can_deliver(ledger: Ledger, good: Good, stalls: [Stall], stall: Stall) -> Bool {
+  ledger.stock(stall.seller, good) > 0 or any real in stalls {
+    ledger.stock(real.seller, good) > 0 and can_pay(ledger, stall, real.price)
+  }
+}
+
+// It's in stock, nothing in stock is cheaper, and it's only the player's if no robot's is as cheap.
+spec fn is_best_source(ledger: Ledger, good: Good, stalls: [Stall], real: Listing) -> Bool {
+  ledger.stock(real.seller, good) > 0
+    and (any stall in stalls { stall.seller == real.seller and stall.price == real.price })
+    and every other in stalls {
+      if ledger.stock(other.seller, good) > 0 {
+        real.price <= other.price
+          and if real.seller == :you and other.seller != :you { real.price < other.price }
+      }
+    }
+}
+
 // The shopper tries each stall within budget, best first, until one delivers.
 fn serve(edit ledger: Ledger, good: Good, stalls: [Stall], shopper: Shopper) -> Visit {
   claim paid_cents(result) <= shopper.budget.units
@@ -72,6 +120,35 @@ fn serve(edit ledger: Ledger, good: Good, stalls: [Stall], shopper: Shopper) -> 
     every stall in stalls {
       stall.price > shopper.budget or (old ledger).stock(stall.seller, good) == 0
     }
+  }
+
+  // The shopper buys at the best stall that's within budget and can deliver, if there's any.
+  claim result.shopper == shopper
+  claim match result.sale {
+    none => every stall in stalls {
+      stall.price > shopper.budget or not can_deliver(old ledger, good, stalls, stall)
+    }
+    some(sale) => any chosen in stalls {
+      chosen.seller == sale.seller
+        and chosen.price == sale.price
+        and (if sale.sourced is some(real) { can_pay(old ledger, chosen, real.price) })
+        and every other in stalls {
+          if other.price <= shopper.budget and shopper.prefers(other, chosen) {
+            not can_deliver(old ledger, good, stalls, other)
+          }
+        }
+    }
+  }
+
+  // A seller buys a real item just when it has none.
+  claim if result.sale is some(sale) {
+    (sale.sourced is none) == ((old ledger).stock(sale.seller, good) > 0)
+      and if sale.sourced is some(real) { is_best_source(old ledger, good, stalls, real) }
+  }
+
+  // Cash and stock move as the visit says, and in no other way.
+  claim every seller: Seller {
+    gained(old ledger, ledger, seller, takings(result, seller), good, -items_taken(result, seller))
   }
 
   var canceled = List<Canceled>()
@@ -104,8 +181,13 @@ fn Shopper.rank(self, stall: Stall) -> (Int, Int) {
 }
 
 fn cheapest_real(ledger: Ledger, good: Good, stalls: [Stall]) -> Listing? {
+  claim match result {
+    some(real) => is_best_source(ledger, good, stalls, real)
+    none => every stall in stalls { ledger.stock(stall.seller, good) == 0 }
+  }
+
   stocked = stalls.filter(stall => ledger.stock(stall.seller, good) > 0)
-  cheapest = try stocked.min_by(stall => stall.price)
+  cheapest = try stocked.min_by(stall => (stall.price.units, stall.seller == :you))
   Listing { seller: cheapest.seller, price: cheapest.price }
 }
 

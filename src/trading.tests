@@ -27,6 +27,24 @@ test "a plain shopper takes the lowest price, and a picky one the most stars" {
     == [Sale { seller: :acme, price: 2.00 }, Sale { seller: :you, price: 3.00 }]
 }
 
+test "a tie in price goes to the most stars, and a tie in stars to the lowest price" {
+  var ledger = shelves()
+  (mine, same_price, same_stars) =
+    (stall(:you, 4, 2.00), stall(:acme, 3, 2.00), stall(:acme, 4, 2.01))
+  (shopper, rival) = each((plain, same_price), (picky, same_stars))
+  var stalls: List<Stall> = [mine, rival]
+  if each(false, true) { stalls.reverse() }
+  expect sales(edit ledger, stalls, [shopper]) == [Sale { seller: :you, price: 2.00 }]
+}
+
+test "a seller without stock prefers a robot's item to the player's at the same price" {
+  var ledger = shelves()
+  var stalls: List<Stall> = [stall(:you, 4, 2.00), stall(:acme, 3, 2.00), stall(:nib, 5, 3.00)]
+  if each(false, true) { stalls.reverse() }
+  expect sales(edit ledger, stalls, [picky])
+    == [Sale { seller: :nib, price: 3.00, sourced: Listing { seller: :acme, price: 2.00 } }]
+}
+
 test "a shopper spends the whole budget, but not a cent more" {
   var ledger = shelves()
   expect sales(edit ledger, [stall(:you, 4, 5.00)], [plain, Shopper { budget: 4.99 }])
