@@ -40,9 +40,50 @@ pub fn open_for_the_day(
   claim result.size == shoppers.size
   claim every at, visit in result { paid_cents(visit) <= shoppers[at].budget.units }
   claim ledger.paid_by_shoppers.units == old ledger.paid_by_shoppers.units + result.sum(paid_cents)
+  claim result.map(visit => visit.shopper) == shoppers
+
+  // Cash and stock move as the visits say, and in no other way.
+  claim every seller: Seller { is_recorded_in(result, old ledger, ledger, seller, good) }
+
+  // Shoppers, and sellers that need a real item, are charged the listed price.
+  claim every visit in result {
+    if visit.sale is some(sale) {
+      is_listed(old stalls, sale.seller, sale.price)
+        and if sale.sourced is some(real) { is_listed(old stalls, real.seller, real.price) }
+    }
+  }
+
+  // Nobody leaves empty-handed if a stall within budget still has stock at the close.
+  claim every visit in result {
+    if visit.sale is none {
+      every stall in old stalls {
+        stall.price > visit.shopper.budget or ledger.stock(stall.seller, good) == 0
+      }
+    }
+  }
+
+  // No seller takes two losses, or pays more than its limit.
+  claim every seller: Seller { losses(result, seller) <= 1 }
+  claim every visit in result {
+    if visit.sale is some(sale) and sale.sourced is some(real) {
+      any stall in old stalls {
+        stall.seller == sale.seller and real.price <= max(stall.limit, stall.price)
+      }
+    }
+  }
 
   var visits = List<Visit>()
   for shopper in shoppers {
+    invariant stalls.size == (old stalls).size and every at, stall in stalls {
+      stall == (old stalls)[at] or stall == Stall { ..(old stalls)[at], limit: stall.price }
+    }
+
+    invariant every seller: Seller {
+      losses(visits, seller) == 0
+        or (losses(visits, seller) == 1
+          and every stall in stalls { stall.seller != seller or stall.limit == stall.price })
+    }
+
     visit = serve(edit ledger, good, stalls, shopper)
 
     // A seller takes at most one loss on a good each day.
@@ -60,7 +101,31 @@ pub fn open_for_the_day(
 
 pub fn Sale.is_at_a_loss(self) -> Bool { @sourced is some(real) and real.price > @price }
 
-spec fn paid_cents(visit: Visit) -> Int {
+spec fn losses(visits: [Visit], seller: Seller) -> Int {
+  visits.count(visit => is_loss_for(visit, seller))
+}
+
+spec fn is_loss_for(visit: Visit, seller: Seller) -> Bool {
+  sale = visit.sale else return false
+  sale.seller == seller and sale.sourced is some(real) and real.price > sale.price
+}
+
+spec fn is_listed(stalls: [Stall], seller: Seller, price: Price) -> Bool {
+  any stall in stalls { stall.seller == seller and stall.price == price }
+}
+
+spec fn is_recorded_in(
+  visits: [Visit],
+  before: Ledger,
+  after: Ledger,
+  seller: Seller,
+  good: Good,
+) -> Bool {
+  cents = visits.sum(visit => takings(visit, seller))
+  gained(before, after, seller, cents, good, -visits.sum(visit => items_taken(visit, seller)))
+}
+
+pub spec fn paid_cents(visit: Visit) -> Int {
   if visit.sale is some(sale) { sale.price.units } else { 0 }
 }
 
@@ -99,7 +164,7 @@ spec fn can_deliver(ledger: Ledger, good: Good, stalls: [Stall], stall: Stall) -
 // It's in stock, nothing in stock is cheaper, and it's only the player's if no robot's is as cheap.
 spec fn is_best_source(ledger: Ledger, good: Good, stalls: [Stall], real: Listing) -> Bool {
   ledger.stock(real.seller, good) > 0
-    and (any stall in stalls { stall.seller == real.seller and stall.price == real.price })
+    and is_listed(stalls, real.seller, real.price)
     and every other in stalls {
       if ledger.stock(other.seller, good) > 0 {
         real.price <= other.price
