@@ -1,11 +1,12 @@
 // A season at the stall: what the player can do each evening, and how a day is played out.
 import ./cast
 import ./goods { Good }
-import ./ledger { Ledger }
+import ./ledger { Ledger, is_untouched }
 import ./market { Market, price_of }
 import ./money { Cash, Price }
+import ./pricing { Listing }
 import ./sellers { Seller }
-import ./trading { Stall, Visit }
+import ./trading { Stall, Visit, paid_cents, takings }
 
 pub const season_days = 30
 pub const starting_cash: Cash = 20.00
@@ -48,6 +49,10 @@ pub type Game {
   claim @ledger.invested.units == starting_cash.units + @markets.sum(starting_cents)
   claim every method { @ledger.invested == old @ledger.invested }
   claim every method except [play_day] { @ledger.paid_by_shoppers == old @ledger.paid_by_shoppers }
+  // Nothing that the player does in the evening touches a robot's formula, a listing or the prize.
+  claim every method except [play_day] {
+    @day == old @day and @markets == old @markets and @squeezes == old @squeezes
+  }
 
 spec fn starting_cents(market: Market) -> Int {
   market.shops().sum(shop => shop.starting_cash.units)
@@ -143,6 +148,20 @@ pub fn Game.pay_to_study(edit self, topic: Topic) -> Cash {
 // Everyone posts a price, the shoppers come, and then the robots restock.
 pub fn Game.play_day(edit self) -> List<Trading> {
   require not @is_over()
+  claim @day == old @day + 1 and @markets.size == old @markets.size and result.size == @markets.size
+
+  // Each market posts once, by the formulas that it has always had, and lists the player's price.
+  claim every at, market in @markets {
+    market.is_day_after((old @markets)[at])
+      and price_of(market.latest(), :you) == (old self).price(market.good)
+  }
+
+  // Every sale is at the price on the board, and within its shopper's budget.
+  claim every at, trading in result { is_fair(trading, @markets[at]) }
+
+  // Those sales are all the money that comes in, and all that moves the player's cash.
+  claim @ledger.paid_by_shoppers.units == old @ledger.paid_by_shoppers.units + result.sum(receipts)
+  claim @cash().units == (old self).cash().units + result.sum(player_takings)
 
   @day += 1
   @studied_today.clear()
@@ -158,6 +177,23 @@ pub fn Game.play_day(edit self) -> List<Trading> {
   }
 
   tradings
+}
+
+spec fn is_fair(trading: Trading, market: Market) -> Bool {
+  board = market.history[market.history.size - 1]
+  trading.good == market.good and every visit in trading.visits {
+    if visit.sale is some(sale) {
+      sale.price <= visit.shopper.budget
+        and board.has(Listing { seller: sale.seller, price: sale.price })
+        and if sale.sourced is some(real) { board.has(real) }
+    }
+  }
+}
+
+spec fn receipts(trading: Trading) -> Int { trading.visits.sum(paid_cents) }
+
+spec fn player_takings(trading: Trading) -> Int {
+  trading.visits.sum(visit => takings(visit, :you))
 }
 
 pub fn stars_of(market: Market, seller: Seller) -> Int {
@@ -183,6 +219,7 @@ fn squeezes_in(visits: [Visit], day: Int, good: Good) -> List<Squeeze> {
 fn restock(edit ledger: Ledger, market: Market) {
   claim ledger.invested == old ledger.invested
   claim ledger.paid_by_shoppers == old ledger.paid_by_shoppers
+  claim is_untouched(old ledger, ledger, :you)
 
   // Restocking only turns cash into stock, at the wholesale cost.
   claim every seller: Seller {

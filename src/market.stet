@@ -74,6 +74,14 @@ pub fn Market.post(edit self, player_price: Price?) {
   @history.push(today)
 }
 
+// It's the same market with the same formulas, and has one more day of listings.
+pub spec fn Market.is_day_after(self, before: Market) -> Bool {
+  @good == before.good
+    and @robots == before.robots
+    and @history.size == before.history.size + 1
+    and before.history.is_prefix_of(@history)
+}
+
 // For the closing report alone.
 pub fn Market.revealed_robots(self) -> [Robot] { @robots }
 
