@@ -16,6 +16,8 @@ const middleman_stars = 5
 type Plot = pair | ring | price_war | sleeper
 
 pub fn deal_markets(seed: Int) -> List<Market> {
+  claim result.size == Good.all.size and every at, market in result { Int(market.good) == at }
+
   var dealer = Dealer { rng: random.new(seed), names: Seller.all.filter(seller => seller != :you) }
   var plots: List<Plot> = Plot.all
   dealer.rng.shuffle(edit dealer.names)

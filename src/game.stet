@@ -1,7 +1,7 @@
 // A season at the stall: what the player can do each evening, and how a day is played out.
 import ./cast
 import ./goods { Good }
-import ./ledger { Ledger, is_untouched }
+import ./ledger { Ledger, gained, is_untouched }
 import ./market { Market, price_of }
 import ./money { Cash, Price }
 import ./pricing { Listing }
@@ -40,11 +40,12 @@ pub type Game {
   pub readonly seed: Int,
   pub readonly day: Int = 0,  // The last day that has been played.
   pub readonly ledger: Ledger,
-  pub readonly markets: List<Market>,  // In the order of Good.all.
+  pub readonly markets: List<Market>,
   pub readonly squeezes: List<Squeeze> = [],
   prices: [Price?; Good.all.size] = [none; Good.all.size],
   studied_today: List<Topic> = [],
 }
+  claim @markets.size == Good.all.size and every at, market in @markets { Int(market.good) == at }
   // Beyond what the sellers start with, the only money that comes in is what shoppers pay by day.
   claim @ledger.invested.units == starting_cash.units + @markets.sum(starting_cents)
   claim every method { @ledger.invested == old @ledger.invested }
@@ -52,6 +53,17 @@ pub type Game {
   // Nothing that the player does in the evening touches a robot's formula, a listing or the prize.
   claim every method except [play_day] {
     @day == old @day and @markets == old @markets and @squeezes == old @squeezes
+  }
+
+  claim every topic in @studied_today {
+    if topic is :robot(robot) {
+      any market in @markets { has_shop(market, robot) }
+    }
+  }
+
+  // A study stays paid for until the next day.
+  claim every method except [play_day] {
+    every paid in old @studied_today { @studied_today.has(paid) }
   }
 
 spec fn starting_cents(market: Market) -> Int {
@@ -87,17 +99,35 @@ pub fn Game.prize_sale(self) -> Squeeze? {
 
 // The one good that a robot sells.
 pub fn Game.good_of(self, robot: Seller) -> Good {
+  claim fails == every market in @markets { not has_shop(market, robot) }
+  claim if succeeds { has_shop(@market(result), robot) }
+
   market = @markets.first_where(market => market.shops().any(shop => shop.seller == robot))
     else fail Refusal.not_trading(robot)
   market.good
 }
 
+spec fn has_shop(market: Market, robot: Seller) -> Bool {
+  any shop in market.shops() { shop.seller == robot }
+}
+
 // The price stands until it's changed. None takes the listing down.
-pub fn Game.set_price(edit self, good: Good, price: Price?) { @prices[Int(good)] = price }
+pub fn Game.set_price(edit self, good: Good, price: Price?) {
+  claim every each: Good {
+    @price(each) == if each == good { price } else { (old self).price(each) }
+  }
+
+  claim identical(@ledger, old @ledger)
+
+  @prices[Int(good)] = price
+}
 
 pub fn Game.buy_wholesale(edit self, good: Good, count: Count) {
   claim fails == (good.cost.units * count > (old self).cash().units)
   claim if fails { identical(self, old self) }
+  claim if succeeds {
+    gained(old @ledger, @ledger, :you, -good.cost.units * count, good, count)
+  }
 
   affordable = @ledger.affordable(:you, good.cost)
   if count > affordable { fail Refusal.too_dear(good.cost, affordable) }
@@ -109,6 +139,20 @@ pub fn Game.buy_from(edit self, robot: Seller, count: Count) -> Price {
   claim if fails { identical(self, old self) }
   claim if succeeds {
     @cash().units == (old self).cash().units - result.units * count
+  }
+
+  // It goes through just when the robot has the stock and the player has the cash.
+  claim if (old self).good_of(robot) fails _ { fails }
+  claim if (old self).good_of(robot) returns good {
+    price_of(@market(good).latest(), robot) is some(price)
+      and succeeds
+        == (count <= (old @ledger).stock(robot, good)
+          and price.units * count <= (old self).cash().units)
+      and if succeeds {
+        result == price
+          and gained(old @ledger, @ledger, :you, -price.units * count, good, count)
+          and gained(old @ledger, @ledger, robot, price.units * count, good, -count)
+      }
   }
 
   if robot == :you { fail Refusal.not_trading(robot) }
@@ -134,7 +178,11 @@ pub fn Game.pay_to_study(edit self, topic: Topic) -> Cash {
     result == if (old @studied_today).has(topic) { 0 } else { fee(topic) }
   }
 
-  claim every paid in old @studied_today { @studied_today.has(paid) }
+  // It's only refused if it isn't paid for, and is too dear or is about a robot that isn't there.
+  claim fails
+    == (not (old @studied_today).has(topic)
+      and (fee(topic) > (old self).cash()
+        or (topic is :robot(robot) and every market in @markets { not has_shop(market, robot) })))
 
   if @studied_today.has(topic) { return 0 }
   if topic is :robot(robot) { _ = @good_of(robot) }  // This fails if the robot isn't trading.

@@ -45,6 +45,9 @@ fn help() -> Text {
 }
 
 pub fn respond(edit game: Game, line: Str) -> Reply {
+  // A line that's refused changes nothing, whether it was mistyped or can't be carried out.
+  claim if commands.parse failed _ or obey failed _ { identical(game, old game) }
+
   if line.is_blank() { return Reply { text: "" } }
 
   obey(edit game, commands.parse(line)) catch e {
@@ -58,6 +61,8 @@ pub fn respond(edit game: Game, line: Str) -> Reply {
 fn say(line: Str) -> Reply { Reply { text: "{line}\n" } }
 
 fn obey(edit game: Game, command: Command) -> Reply {
+  claim if fails { identical(game, old game) }
+
   match command {
     :buy_wholesale(good, count) => {
       game.buy_wholesale(good, count)
