@@ -2,6 +2,7 @@
 import cli
 import io
 import ./game { Game }
+import ./market { Market }
 import ./session
 
 // Run a stationery stall among pricing robots. Type help in the game for its commands.
@@ -12,6 +13,11 @@ data Options {
 Options is cli.Cli { seed as "--seed N" }
 
 fn play(seed: Int) {
+  // Nothing can be played once a formula has been looked up.
+  claim before session.respond(_, _) {
+    not Market.revealed_robots called and not Market.cause called
+  }
+
   var game = Game(seed), input = io.stdin()
   io.write_stdout(session.welcome(game))
   loop {

@@ -1,6 +1,7 @@
 // Answers each line that the player types. It uses no ports, so a test can play a whole season.
 import ./commands { Command, Mistake }
 import ./game { Game, Refusal, Topic, fee, prize_price, season_days }
+import ./market { Market }
 import ./money { dollars }
 import ./report
 import ./screens
@@ -9,6 +10,8 @@ import ./studies
 pub data Reply { text: Text, is_last: Bool = false }
 
 pub fn welcome(game: Game) -> Text {
+  claim Market.revealed_robots never called and Market.cause never called
+
   introduction = """
     THE MILLION DOLLAR PENCIL (season {game.seed})
 
@@ -47,6 +50,9 @@ fn help() -> Text {
 pub fn respond(edit game: Game, line: Str) -> Reply {
   // A line that's refused changes nothing, whether it was mistyped or can't be carried out.
   claim if commands.parse failed _ or obey failed _ { identical(game, old game) }
+
+  // A formula is only looked up for the reply that ends the season.
+  claim if Market.revealed_robots called or Market.cause called { result.is_last }
 
   if line.is_blank() { return Reply { text: "" } }
 
