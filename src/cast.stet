@@ -17,6 +17,7 @@ type Plot = pair | ring | price_war | sleeper
 
 pub fn deal_markets(seed: Int) -> List<Market> {
   claim result.size == Good.all.size and every at, market in result { Int(market.good) == at }
+  claim every market in result { market.history.size == 1 }
 
   var dealer = Dealer { rng: random.new(seed), names: Seller.all.filter(seller => seller != :you) }
   var plots: List<Plot> = Plot.all

@@ -46,6 +46,8 @@ pub type Game {
   studied_today: List<Topic> = [],
 }
   claim @markets.size == Good.all.size and every at, market in @markets { Int(market.good) == at }
+  // Each market has posted once for every day, so there's always a yesterday.
+  claim @day >= 0 and every market in @markets { market.history.size == lead_in_days + @day + 1 }
   // Beyond what the sellers start with, the only money that comes in is what shoppers pay by day.
   claim @ledger.invested.units == starting_cash.units + @markets.sum(starting_cents)
   claim every method { @ledger.invested == old @ledger.invested }
@@ -73,10 +75,18 @@ spec fn starting_cents(market: Market) -> Int {
 pub fn Game.new(seed: Int) -> Game {
   var ledger = Ledger(), markets = cast.deal_markets(seed)
   ledger.invest(:you, starting_cash)
-  for edit market in markets {
+  for at, edit market in markets {
+    invariant every each in 0..markets.size {
+      markets[each].history.size == if each < at { lead_in_days + 1 } else { 1 }
+    }
+
     for shop in market.shops() { ledger.invest(shop.seller, shop.starting_cash) }
     restock(edit ledger, market)
-    for _ in 0..lead_in_days { market.post(none) }
+    for days in 0..lead_in_days {
+      invariant market.history.size == days + 1
+
+      market.post(none)
+    }
   }
 
   Game { seed, ledger, markets }

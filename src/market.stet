@@ -49,7 +49,7 @@ spec fn obeys_formulas(robots: [Robot], yesterday: [Listing], today: [Listing]) 
 // so that it crashes all at once, and doesn't flicker between high and low ever after.
 pub fn Market.new(good: Good, take robots: List<Robot>) -> Market {
   require are_told_apart(robots)
-  claim result.good == good
+  claim result.good == good and result.history.size == 1
 
   var opening = List<Listing>()
   for robot in robots { opening.push(robot.listing_after(opening)) }

@@ -2,29 +2,69 @@
 import unicode
 import ./game { Game, Trading, season_days, stars_of }
 import ./goods { Good }
+import ./ledger { Ledger }
 import ./market { Market, price_of }
-import ./money { Price, dollars }
+import ./money { Cash, Price, dollars }
+import ./pricing { Listing }
 import ./sellers { Seller }
 import ./trading { Sale, Visit }
 
+// All that the board says of one listing. `stock` is what its seller has now.
+data Row { good: Good, listing: Listing, stars: Int, yesterday: Price?, stock: Size }
+
 // The latest listings, cheapest first, with the stock that each seller has now.
 pub fn board(game: Game) -> Text {
-  var rows: List<List<Text>> = [["GOOD (wholesale)", "SELLER", "STARS", "PRICE", "CHANGE", "STOCK"]]
-  for market in game.markets {
-    good = market.good
-    for at, listing in market.latest().sorted_by(listing => listing.price) {
-      rows.push([
-        if at == 0 { "{good.name} ({dollars(good.cost)})" } else { "" },
-        listing.seller.title,
-        "*".repeat(stars_of(market, listing.seller)),
-        dollars(listing.price),
-        change(previous_price(market, listing.seller), listing.price),
-        game.ledger.stock(listing.seller, good).with_commas(),
+  draw(board_rows(game)) + status(game.day, game.cash(), holdings_of(game))
+}
+
+fn board_rows(game: Game) -> List<List<Row>> {
+  claim never panics
+  claim result.size == game.markets.size
+    and every at, rows in result { rows == rows_of(game.markets[at], game.ledger) }
+
+  game.markets.map(market => rows_of(market, game.ledger))
+}
+
+fn rows_of(market: Market, ledger: Ledger) -> List<Row> {
+  require market.history.size > 1
+  claim never panics
+
+  // Each row has today's listing, and the stars, price of yesterday and stock of that seller.
+  claim result.size == market.latest().size and every at, row in result {
+    row.good == market.good
+      and row.listing == market.latest()[at]
+      and row.stars == stars_of(market, row.listing.seller)
+      and row.yesterday == price_of(market.history[market.history.size - 2], row.listing.seller)
+      and row.stock == ledger.stock(row.listing.seller, market.good)
+  }
+
+  market.latest().map(listing => Row {
+    good: market.good,
+    listing,
+    stars: stars_of(market, listing.seller),
+    yesterday: previous_price(market, listing.seller),
+    stock: ledger.stock(listing.seller, market.good),
+  })
+}
+
+fn draw(markets: [List<Row>]) -> Text {
+  var cells: List<List<Text>> = [
+    ["GOOD (wholesale)", "SELLER", "STARS", "PRICE", "CHANGE", "STOCK"],
+  ]
+  for rows in markets {
+    for at, row in rows.sorted_by(row => row.listing.price) {
+      cells.push([
+        if at == 0 { "{row.good.name} ({dollars(row.good.cost)})" } else { "" },
+        row.listing.seller.title,
+        "*".repeat(row.stars),
+        dollars(row.listing.price),
+        change(row.yesterday, row.listing.price),
+        row.stock.with_commas(),
       ])
     }
   }
 
-  unicode.format_table(rows, [:left, :left, :left, :right, :right, :right]) + status(game)
+  unicode.format_table(cells, [:left, :left, :left, :right, :right, :right])
 }
 
 fn previous_price(market: Market, seller: Seller) -> Price? {
@@ -46,18 +86,31 @@ fn change(before: Price?, now: Price) -> Text {
 
 fn is_crash(before: Price, now: Price) -> Bool { now.units <= before.units / 4 }
 
-fn status(game: Game) -> Text {
-  holdings = Good.all.filter_map(good => {
-    stock = game.ledger.stock(:you, good)
-    match game.price(good) {
+// What the player has of one good, and asks for it.
+data Holding { good: Good, stock: Size, price: Price? }
+
+fn holdings_of(game: Game) -> List<Holding> {
+  claim never panics
+
+  Good.all.map(good => Holding {
+    good,
+    stock: game.ledger.stock(:you, good),
+    price: game.price(good),
+  })
+}
+
+fn status(day: Int, cash: Cash, holdings: [Holding]) -> Text {
+  items = holdings.filter_map(holding => {
+    (good, stock) = (holding.good, holding.stock)
+    match holding.price {
       some(price) => "{good.counted(stock)} at {dollars(price)}"
       none if stock > 0 => "{good.counted(stock)} unlisted"
       none => none
     }
   })
 
-  stall = if holdings.is_empty() { "empty" } else { holdings.join(", ") }
-  "Your stall: {stall}.\nEvening of day {game.day} of {season_days}. You have {dollars(game.cash())}.\n"
+  stall = if items.is_empty() { "empty" } else { items.join(", ") }
+  "Your stall: {stall}.\nEvening of day {day} of {season_days}. You have {dollars(cash)}.\n"
 }
 
 pub fn news(game: Game, tradings: [Trading]) -> Text {
@@ -141,4 +194,41 @@ fn walkout_story(visits: [Visit]) -> List<Text> {
 // A seller's name in the middle of a sentence.
 pub fn name_of(seller: Seller) -> Str {
   if seller == :you { "you" } else { seller.title }
+}
+
+// The games agree on all that's public. Their formulas and their robots' cash may differ, and so
+// may the seed, which deals those.
+spec fn look_alike(one: Game, other: Game) -> Bool {
+  one.day == other.day
+    and one.squeezes == other.squeezes
+    and one.cash() == other.cash()
+    and (every good: Good { one.price(good) == other.price(good) })
+    and (every good: Good {
+      every seller: Seller {
+        one.ledger.stock(seller, good) == other.ledger.stock(seller, good)
+      }
+    })
+    and every at, market in one.markets {
+      market.history == other.markets[at].history and every seller: Seller {
+        stars_of(market, seller) == stars_of(other.markets[at], seller)
+      }
+    }
+}
+
+// The board and the news give away nothing of a formula beyond the prices that it has posted.
+pub proof fn screens_ignore_formulas(one: Game, other: Game, tradings: [Trading]) {
+  require look_alike(one, other)
+
+  claim news(one, tradings) == news(other, tradings)
+  claim board(one) == board(other)
+
+  prove holdings_of(one) == holdings_of(other)
+  prove every at, market in one.markets {
+    rows_of(market, one.ledger) == rows_of(other.markets[at], other.ledger)
+  } by {
+    prove other.markets[at].history.size > 1
+    prove market.latest() == other.markets[at].latest()
+  }
+
+  prove board_rows(one) == board_rows(other)
 }

@@ -59,3 +59,13 @@ fn heading(suspect: Watch) -> Text {
 fn right_aligned(rows: [List<Text>]) -> Text {
   unicode.format_table(rows, List.filled(rows[0].size, unicode.Align.right))
 }
+
+// A study gives away nothing of a formula beyond the prices that it has posted.
+pub proof fn studies_ignore_formulas(one: Market, other: Market, robot: Seller) {
+  require one.good == other.good and one.history == other.history
+
+  claim price_history(one) == price_history(other)
+  claim if robot_ratios(one, robot) returns first and robot_ratios(other, robot) returns second {
+    first == second
+  }
+}
