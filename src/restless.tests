@@ -1,0 +1,53 @@
+// A player who acts at random, for tests that need whole, busy seasons. It often matches a robot's
+// price, which makes ties, and lists very high, which makes bubbles and squeezes.
+import random { Rng }
+import ./commands { Command }
+import ./game { Game }
+import ./goods { Good }
+import ./money { Price }
+import ./pricing { Listing }
+import ./sellers { Seller }
+
+// One evening's commands, ending with `next`. Some of them will be refused.
+pub fn evening(edit rng: Rng, game: Game) -> List<Command> {
+  var commands = List<Command>()
+  for _ in 0..rng.below(6) { commands.push(any_command(edit rng, game)) }
+  commands + [Command.next]
+}
+
+fn any_command(edit rng: Rng, game: Game) -> Command {
+  good = Good.all[rng.below(Good.all.size)]
+  rival = game.market(good).latest()[rng.below(3)]
+  robot = if rng.below(10) == 0 { Seller.all[rng.below(Seller.all.size)] } else { rival.seller }
+  match rng.below(20) {
+    0..=3 => :buy_wholesale(good, rng.between(1, 5))
+    4..=5 => :buy_from(robot, rng.between(1, 4))
+    6 => :study(if rng.below(2) == 0 { :good(good) } else { :robot(robot) })
+    7..=8 => :unlist(good)
+    else => :price(good, any_price(edit rng, good, rival))
+  }
+}
+
+fn any_price(edit rng: Rng, good: Good, rival: Listing) -> Price {
+  match rng.below(10) {
+    0..=3 => good.cost * rng.between(1, 8)
+    4..=6 => rival.price
+    7..=8 => Price.units(rng.between(1, 10.pow(rng.between(1, 9))))
+    else => Price.units(if rng.below(2) == 0 { 1 } else { Int.max_value() })
+  }
+}
+
+pub fn typed(command: Command) -> Text {
+  match command {
+    :buy_wholesale(good, count) => "buy {count} {good.plural}"
+    :buy_from(robot, count) => "buy {count} from {robot.title}"
+    :price(good, price) => "price {good.name} {price}"
+    :unlist(good) => "unlist {good.name}"
+    :study(:good(good)) => "study {good.name}"
+    :study(:robot(robot)) => "study {robot.title}"
+    :next => "next"
+    :look => "look"
+    :help => "help"
+    :quit => "quit"
+  }
+}

@@ -1,0 +1,247 @@
+// Plays whole seasons against a plain model of SPEC.md and NOTES.md. The model takes the robots and
+// the shoppers that were dealt, and shares no other code with the game. Keep it that way.
+import random
+import ./cast
+import ./commands { Command }
+import ./game { Game, Squeeze, Topic }
+import ./goods { Good }
+import ./market { Robot }
+import ./money { Price, Usd, dollars }
+import ./pricing { Formula }
+import ./restless
+import ./sellers { Seller }
+import ./session
+
+// One line of the board. All of the model's money is in cents.
+data Offer { seller: Seller, stars: Int, price: Int, yesterday: Int?, took_a_loss: Bool = false }
+
+data Aisle { good: Good, robots: List<Robot>, offers: List<Offer> = [], asking: Int? = none }
+
+type Model {
+  seed: Int,
+  day: Int = 0,
+  aisles: List<Aisle> = [],
+  cash: List<Int> = List.filled(Seller.all.size, 0),
+  stock: List<List<Int>> = List.filled(Seller.all.size, List.filled(Good.all.size, 0)),
+  studied: List<Topic> = [],
+  squeezes: List<Squeeze> = [],
+}
+
+fn Model.new(seed: Int) -> Model {
+  var model = Model { seed }
+  model.cash[Int(Seller.you)] = 2000
+  for market in cast.deal_markets(seed) {
+    var aisle = Aisle { good: market.good, robots: copy market.revealed_robots() }
+    for robot in aisle.robots {
+      aisle.offers.push(robot_offer(robot, aisle.offers))
+      model.cash[Int(robot.shop.seller)] = robot.shop.starting_cash.units
+    }
+
+    for _ in 0..10 { aisle.post() }
+    model.restock(aisle)
+    model.aisles.push(aisle)
+  }
+
+  model
+}
+
+fn asked_by(offers: [Offer], seller: Seller) -> Int? {
+  offers.first_where(offer => offer.seller == seller)?.price
+}
+
+fn robot_offer(robot: Robot, before: [Offer]) -> Offer {
+  seller = robot.shop.seller
+  Offer {
+    seller,
+    stars: if robot.shop.shelf > 0 { 3 } else { 5 },
+    price: follow(robot.formula, before.filter(offer => offer.seller != seller)),
+    yesterday: asked_by(before, seller),
+  }
+}
+
+fn follow(formula: Formula, rivals: [Offer]) -> Int {
+  watched = match formula.watch {
+    :nobody => none
+    :cheapest => rivals.map(offer => offer.price).min()
+    :dearest => rivals.map(offer => offer.price).max()
+    :rival(rival) => asked_by(rivals, rival)
+  }
+
+  base = watched else return formula.home.units
+  price = (i128(base) * formula.rate.units + 5000) / 10_000
+  ceiling = formula.ceiling?.units else Int.max_value()
+  if formula.floor.units <= price <= ceiling { Int(price) } else { formula.home.units }
+}
+
+fn Aisle.post(edit self) {
+  var today = @robots.map(robot => robot_offer(robot, @offers))
+  if @asking is some(price) {
+    today.push(Offer { seller: :you, stars: 4, price, yesterday: asked_by(@offers, :you) })
+  }
+
+  @offers = today
+}
+
+fn Model.has(self, seller: Seller, good: Good) -> Int { @stock[Int(seller)][Int(good)] }
+
+fn Model.add(edit self, seller: Seller, cents: Int, good: Good, items: Int) {
+  @cash[Int(seller)] += cents
+  @stock[Int(seller)][Int(good)] += items
+}
+
+fn Model.restock(edit self, aisle: Aisle) {
+  (good, cost) = (aisle.good, aisle.good.cost.units)
+  for robot in aisle.robots {
+    seller = robot.shop.seller
+    while @has(seller, good) < robot.shop.shelf and @cash[Int(seller)] >= cost {
+      @add(seller, -cost, good, 1)
+    }
+  }
+}
+
+fn Model.obey(edit self, command: Command) {
+  cash = @cash[Int(Seller.you)]
+  match command {
+    :buy_wholesale(good, count) => if good.cost.units * count <= cash {
+      @add(:you, -good.cost.units * count, good, count)
+    }
+    :buy_from(robot, count) => if @aisle_of(robot) is some(aisle) {
+      good = aisle.good
+      total = (asked_by(aisle.offers, robot) else panic("a robot lists every day")) * count
+      if count <= @has(robot, good) and total <= cash {
+        @add(:you, -total, good, count)
+        @add(robot, total, good, -count)
+      }
+    }
+    :price(good, price) => @aisles[Int(good)].asking = price.units
+    :unlist(good) => @aisles[Int(good)].asking = none
+    :study(topic) => {
+      if topic is :robot(robot) and @aisle_of(robot) is none { return }
+      fee = if topic is :good(_) { 200 } else { 300 }
+      if fee <= cash and not @studied.has(topic) {
+        @cash[Int(Seller.you)] -= fee
+        @studied.push(topic)
+      }
+    }
+    :next => @play_day()
+    :look | :help | :quit => {}
+  }
+}
+
+fn Model.aisle_of(self, seller: Seller) -> Aisle? {
+  @aisles.first_where(aisle => aisle.robots.any(robot => robot.shop.seller == seller))
+}
+
+fn Model.play_day(edit self) {
+  @day += 1
+  @studied = []
+  for good in Good.all {
+    var aisle = copy @aisles[Int(good)]
+    aisle.post()
+    for shopper in cast.deal_shoppers(@seed, @day, good) {
+      // Sorts are stable, so the earlier sort breaks the later one's ties.
+      choices = if shopper.is_picky {
+        aisle.offers.sorted_by(offer => offer.price).sorted_by(offer => -offer.stars)
+      } else {
+        aisle.offers.sorted_by(offer => -offer.stars).sorted_by(offer => offer.price)
+      }
+
+      for offer in choices {
+        if offer.price <= shopper.budget.units and @deliver(edit aisle, offer) { break }
+      }
+    }
+
+    @restock(aisle)
+    @aisles[Int(good)] = aisle
+  }
+}
+
+// Returns false if the order is canceled.
+fn Model.deliver(edit self, edit aisle: Aisle, offer: Offer) -> Bool {
+  (good, seller) = (aisle.good, offer.seller)
+  if @has(seller, good) == 0 {
+    // The player is last among the offers, so loses a tie.
+    stocked = aisle.offers.filter(other => @has(other.seller, good) > 0)
+    real = stocked.sorted_by(other => other.price).first() else return false
+    if real.price > offer.price {
+      if offer.took_a_loss or real.price > (offer.yesterday else 0) { return false }
+      if real.price - offer.price > @cash[Int(seller)] { return false }
+
+      for edit other in aisle.offers {
+        if other.seller == seller { other.took_a_loss = true }
+      }
+
+      if real.seller == :you {
+        @squeezes.push(Squeeze { day: @day, good, robot: seller, price: Price.units(real.price) })
+      }
+    }
+
+    @add(real.seller, real.price, good, -1)
+    @add(seller, -real.price, good, 1)
+  }
+
+  @add(seller, offer.price, good, -1)
+  true
+}
+
+// The board's rows, with one space between words.
+fn Model.board(self) -> List<Text> {
+  var rows = List<Text>()
+  for aisle in @aisles {
+    for at, offer in aisle.offers.sorted_by(offer => offer.price) {
+      heading = if at == 0 { "{aisle.good.name} (${aisle.good.cost})" } else { "" }
+      change = match offer.yesterday {
+        none => "new"
+        some(was) if i128(offer.price) * 4 <= was => "CRASH"
+        some(was) if offer.price < was => "down"
+        some(was) if offer.price > was => "up"
+        some(_) => ""
+      }
+
+      listing = "{offer.seller.title} {"*".repeat(offer.stars)} {dollars(Usd.units(offer.price))}"
+      stock = @has(offer.seller, aisle.good).with_commas()
+      rows.push(single_spaced("{heading} {listing} {change} {stock}"))
+    }
+  }
+
+  rows
+}
+
+fn single_spaced(line: Str) -> Text { line.words().list().join(" ") }
+
+fn printed_board(reply: Str) -> List<Text> {
+  (_, some(rest)) = reply.cut_text("STOCK\n") else panic("the reply has no board")
+  rest.cut_text("Your stall:").0.lines().map(single_spaced)
+}
+
+// Returns the game as it ended.
+fn play_both(seed: Int) -> Game {
+  var game = Game(seed), model = Model(seed), rng = random.new(seed)
+  expect printed_board(session.welcome(game)) == model.board()
+  while not game.is_over() {
+    for command in restless.evening(edit rng, game) {
+      reply = session.respond(edit game, restless.typed(command))
+      model.obey(command)
+      expect Seller.all.map(seller => game.ledger.cash(seller).units) == model.cash
+      expect Seller.all.map(seller => Good.all.map(good => Int(game.ledger.stock(seller, good))))
+        == model.stock
+      if command is :next {
+        cash = dollars(Usd.units(model.cash[Int(Seller.you)]))
+        expect printed_board(reply.text) == model.board()
+        expect reply.text.contains("Evening of day {model.day} of 30. You have {cash}.\n")
+        expect reply.is_last == (model.day == 30)
+      }
+    }
+  }
+
+  expect game.squeezes == model.squeezes
+  game
+}
+
+test "the first 40 seasons go as the model says, and have squeezes in them" {
+  var squeezes = 0
+  for seed in 0..40 { squeezes += play_both(seed).squeezes.size }
+  expect squeezes >= 20
+}
+
+test "any other season goes as the model says" (seed: Int) { _ = play_both(seed) }
