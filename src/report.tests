@@ -1,3 +1,7 @@
+import random
+import ./restless
+import ./session
+
 test "a formula is told in words" {
   expect describe(Formula { watch: :nobody, home: 2.50 }) == "always asks $2.50"
   expect describe(Formula { watch: :rival(:nib), rate: 0.9983, home: 3.00 }) == "asks 0.9983 x Nib"
@@ -25,3 +29,122 @@ test "a bubble is told with its peak, its start and its loop" {
 }
 
 expect [rank(20), rank(20.01), rank(200)] == ["Blunt Pencil", "Honest Stationer", "Sharp Pencil"]
+
+expect [rank(199.99), rank(999.99), rank(1000), rank(9999.99), rank(10_000)]
+  == ["Honest Stationer", "Sharp Pencil", "Robot Whisperer", "Robot Whisperer", "Bubble Baron"]
+
+fn result_after(lines: [Str]) -> List<Text> {
+  var game = Game(1)
+  for line in lines { _ = session.respond(edit game, line) }
+  result_lines(game)
+}
+
+test "the result tells of the best squeeze, and of the cash" {
+  expect result_after(["buy 1 ruler"])[3..] == [
+    "  You opened with $20.00. You close with $19.10.",
+    "  Rank: Blunt Pencil. To try this market again, run with --seed 1.",
+  ]
+
+  // Blotter crashes from $22.21 on day 1, and Kraft from $233.78 on day 3.
+  expect result_after([
+    "buy 1 eraser",
+    "price eraser 19",
+    "buy 1 notebook",
+    "price notebook 140",
+    "next",
+    "unlist eraser",
+    "next",
+    "next",
+  ])[1..3]
+    == [
+      "  You made 2 squeezes. In the best, Kraft paid you $140.00 on day 3.",
+      "  You opened with $20.00. You close with $177.20.",
+    ]
+}
+
+// What follows works the bubbles out again from NOTES.md, with none of the game's code for that.
+
+// The listing that a robot copied, found by trying its formula on the day before.
+fn copied_by(market: Market, link: Link) -> Link? {
+  robot = try market.revealed_robots().first_where(robot => robot.shop.seller == link.seller)
+  formula = robot.formula
+  rivals = (try market.history.get(link.position - 1)).filter(rival => rival.seller != link.seller)
+  model = try match formula.watch {
+    :nobody => none
+    :cheapest => rivals.sorted_by(rival => rival.price.units).first()
+    :dearest => rivals.sorted_by(rival => -rival.price.units).first()
+    :rival(name) => rivals.first_where(rival => rival.seller == name)
+  }
+
+  cents = (i128(model.price.units) * formula.rate.units + 5000) / 10_000
+  if not (formula.floor.units <= cents <= (formula.ceiling?.units else Int.max_value())) {
+    return none
+  }
+
+  expect cents == link.price.units
+  Link { position: link.position - 1, seller: model.seller, price: model.price }
+}
+
+data Traced { links: List<Link>, start: Link }
+
+fn inflated_trails(market: Market) -> List<Traced> {
+  var trails = List<Traced>()
+  for position, listings in market.history {
+    for listing in listings {
+      if listing.seller == :you or listing.price <= market.good.cost * 20 { continue }
+
+      var start = Link { position, seller: listing.seller, price: listing.price }
+      var links: List<Link> = [start]
+      while copied_by(market, start) is some(model) {
+        links.push(model)
+        start = model
+      }
+
+      trails.push(Traced { links, start })
+    }
+  }
+
+  trails
+}
+
+// Names a trail's bubble, by who started it and the first of its run of consecutive starts.
+fn bubble_key(trail: Traced, trails: [Traced]) -> (Bool, Int) {
+  is_yours = trail.start.seller == :you
+  alike = trails.filter(other => (other.start.seller == :you) == is_yours)
+  var first = trail.start.position
+  while alike.any(other => other.start.position == first - 1) { first -= 1 }
+  (is_yours, first)
+}
+
+test "the report has each formula, and just the bubbles that happened" (seed: Int) {
+  var game = Game(seed), rng = random.new(seed), report = ""
+  while not game.is_over() {
+    for command in restless.evening(edit rng, game) {
+      report = session.respond(edit game, restless.typed(command)).text
+    }
+  }
+
+  for market in game.markets {
+    (_, some(rest)) = report.cut_text("\n{market.good.plural.upper_ascii()}\n")
+      else panic("the report leaves out a good")
+    section = "{rest.cut_text("\n\n").0}\n"
+    for robot in market.revealed_robots() {
+      expect section.contains("  {robot.shop.seller.title} {describe(robot.formula)}.\n")
+    }
+
+    trails = inflated_trails(market)
+    groups = trails.group_by(trail => bubble_key(trail, trails))
+    expect section.count("  Bubble: ") == groups.size
+    expect section.contains("No bubbles.") == groups.is_empty()
+    for _, group in groups {
+      highest = group.map(trail => trail.links[0].price).max()
+      last_position = group.map(trail => trail.links[0].position).max() else panic("it's not empty")
+
+      // If several listings tie for the peak, any of them may be the one that's told.
+      expect group.any(trail => {
+        lines = bubble_lines(Bubble { trail: trail.links, last_position }, market.history.size)
+        trail.links[0].price == highest and section.contains(lines.join("\n"))
+      })
+    }
+  }
+}
