@@ -1,3 +1,7 @@
+import ./market { Robot, Shop }
+import ./pricing { Formula }
+import ./session
+
 fn Game.warehouse(self) -> Seller { @market(:pencil).shops()[2].seller }
 
 test "stock is bought from the wholesaler, up to the last cent" {
@@ -102,4 +106,63 @@ fn play_and_recount(edit game: Game) {
   }
 
   expect game.cash().units == cash
+}
+
+// Two casts with no formula in common, which both ask $20, $30 and $15 every day, so long as the
+// player lists between $20 and $30. Only the second has a loop.
+fn twin_robots(names: [Seller], is_second: Bool) -> List<Robot> {
+  formulas = if is_second {
+    [
+      Formula { watch: :rival(names[1]), rate: 0.6667, home: 20.00, ceiling: 70.00 },
+      Formula { watch: :rival(names[2]), rate: 2, home: 30.00, floor: 3.00 },
+      Formula { watch: :dearest, rate: 0.5, home: 4.00, ceiling: 15.00 },
+    ]
+  } else {
+    [
+      Formula { watch: :nobody, home: 20.00 },
+      Formula { watch: :rival(names[0]), rate: 1.5, home: 1.00, ceiling: 500.00 },
+      Formula { watch: :cheapest, rate: 0.75, home: 2.00, floor: 1.00 },
+    ]
+  }
+
+  // A robot's cash is hidden too, since a middleman's is a multiple of its ceiling.
+  starting_cash: Cash = if is_second { 900.00 } else { 700.00 }
+  List.filled_by(3, at => Robot {
+    shop: Shop { seller: names[at], stars: 3 + at, shelf: 2 - at, starting_cash },
+    formula: formulas[at],
+  })
+}
+
+fn twin_game(is_second: Bool) -> Game {
+  var ledger = Ledger(), markets = List<Market>()
+  ledger.invest(:you, starting_cash)
+  for good in Good.all {
+    var market = Market(good, twin_robots(Seller.all[1 + 3 * Int(good)..], is_second))
+    for shop in market.shops() { ledger.invest(shop.seller, shop.starting_cash) }
+    restock(edit ledger, market)
+    for _ in 0..lead_in_days { market.post(none) }
+    markets.push(market)
+  }
+
+  Game { seed: 1, ledger, markets }
+}
+
+test "until the report, nothing tells apart two seasons that differ only in their formulas" {
+  var one = twin_game(false), other = twin_game(true)
+  expect session.welcome(one) == session.welcome(other)
+
+  daily: List<Text> = ["help", "look", "what", "buy 9 from acme", "buy 1 from vellum"]
+  errand: Text =
+    each("study pencil", "study acme", "study blotter", "study cursive", "buy 1 from acme")
+  listing = each("price stapler 20", "price pencil 30", "unlist pencil")
+  for _ in 1..season_days {
+    for line in [errand, "buy 1 stapler", listing] + daily + ["next"] {
+      expect session.respond(edit one, line) == session.respond(edit other, line)
+    }
+  }
+
+  last = each("quit", "next")
+  (first, second) = (session.respond(edit one, last).text, session.respond(edit other, last).text)
+  expect first.cut_text("Closing report").0 == second.cut_text("Closing report").0
+  expect first != second
 }
