@@ -38,6 +38,10 @@ pub fn deal_markets(seed: Int) -> List<Market> {
 // The shoppers don't depend on what the player does. The first can always afford a robot that has
 // just crashed, so a well-timed squeeze never fails by bad luck.
 pub fn deal_shoppers(seed: Int, day: Int, good: Good) -> List<Shopper> {
+  claim 4 <= result.size <= 7
+  claim every shopper in result { good.cost * 2 <= shopper.budget <= good.cost * 16 }
+  claim result[0].is_picky and result[0].budget >= good.cost * 10
+
   var rng = random.stream(seed, day * Good.all.size + Int(good))
   var shoppers: List<Shopper> = [
     Shopper { budget: costs(edit rng, good.cost, 10, 16), is_picky: true },

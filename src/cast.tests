@@ -17,3 +17,15 @@ test "budgets stay within sight of what a good is worth" (seed: Int, day: u8, go
   expect 4 <= shoppers.size <= 7
   expect shoppers.all(shopper => good.cost * 2 <= shopper.budget <= good.cost * 16)
 }
+
+// These are what a squeeze at the prize's price rests on, whatever the player's strategy.
+test "the pencil's middleman can pay a million, and crashes to where a shopper can buy" (
+  seed: Int,
+) {
+  leader = deal_markets(seed)[Int(Good.pencil)].revealed_robots()[0]
+  ceiling = leader.formula.ceiling else panic("it has to crash")
+  expect leader.shop.shelf == 0 and leader.shop.starting_cash >= ceiling
+  expect ceiling.mul_div(10_000, leader.formula.rate.units, :down) is some(lowest_peak)
+    and lowest_peak > 1_000_000
+  expect leader.formula.home <= Good.pencil.cost * 10
+}

@@ -166,3 +166,9 @@ test "until the report, nothing tells apart two seasons that differ only in thei
   expect first.cut_text("Closing report").0 == second.cut_text("Closing report").0
   expect first != second
 }
+
+test "only a pencil wins the prize" {
+  good = each(Good.all)
+  game = Game { ..Game(1), squeezes: [Squeeze { day: 1, good, robot: :nib, price: prize_price }] }
+  expect (game.prize_sale() is not none) == (good == :pencil)
+}

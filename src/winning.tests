@@ -1,4 +1,5 @@
-// Shows that the prize can be won, by a player who knows the tricks but reads only the board.
+// Shows that the prize can be won, by a player who knows the tricks but uses only what the
+// board and the news show.
 import ./game { Game, prize_price }
 import ./goods { Good }
 import ./market { price_of }
@@ -37,10 +38,10 @@ fn corner(edit game: Game, good: Good, price: Price) {
   say(edit game, "price {good.name} {price}")
 }
 
-// The price of the first robot that never has stock.
+// The price of the first robot with five stars, which never has stock.
 fn middleman_price(game: Game, good: Good) -> Price {
   market = game.market(good)
-  shop = market.shops().first_where(shop => shop.shelf == 0) else panic("each good has a middleman")
+  shop = market.shops().first_where(shop => shop.stars == 5) else panic("each good has a middleman")
   price_of(market.latest(), shop.seller) else panic("a robot lists every day")
 }
 
@@ -69,7 +70,10 @@ fn chase_the_prize(edit game: Game) {
 
 fn day_of_victory(seed: Int) -> Int? {
   var game = Game(seed)
-  calm = game.markets.first_where(market => market.history.all(day => day == market.latest()))
+
+  // The first board shows no change for this good.
+  calm =
+    game.markets.first_where(market => market.history[market.history.size - 2] == market.latest())
   sleeper = calm?.good else panic("one market is calm until it's poked")
 
   while not game.is_over() {
@@ -108,4 +112,37 @@ test "left alone, the pencil passes a million and crashes within the season" (se
   while middleman_price(game, :pencil) < prize_price { _ = game.play_day() }
   while middleman_price(game, :pencil) >= prize_price { _ = game.play_day() }
   expect game.day >= 20
+}
+
+// The first season, played until the pencil's middleman has been sold one at this price.
+fn after_squeeze_at(price: Price) -> Game {
+  var game = Game(1)
+  for line in ["buy 16 notebooks", "price notebook 6", "n", "n", "price notebook 327", "n", "n"] {
+    say(edit game, line)
+  }
+
+  say(edit game, "unlist notebook")
+  for _ in 0..2 {
+    for line in ["price ruler 345", "n", "unlist ruler", "n"] { say(edit game, line) }
+    corner(edit game, :ruler, 427)
+    say(edit game, "n")
+  }
+
+  for line in ["price pencil 500,000", "n", "price pencil 9,000,000", "n"] { say(edit game, line) }
+  corner(edit game, :pencil, price)
+  say(edit game, "n")
+  expect game.squeezes.any(squeeze => squeeze.good == :pencil and squeeze.price == price)
+  game
+}
+
+test "the prize takes a million dollars, and not a cent less" {
+  expect after_squeeze_at(999_999.99).prize_sale() is none
+  expect after_squeeze_at(1_000_000).prize_sale()?.day == 13
+}
+
+test "the prize is announced once, and the season goes on to a report that has it" {
+  var game = after_squeeze_at(1_000_000)
+  reply = session.respond(edit game, "next")
+  expect not reply.is_last and not reply.text.contains("MILLION DOLLAR")
+  expect session.close(game).text.ends_with("MILLION DOLLAR PENCIL, to Legible on day 13.\n")
 }
