@@ -27,6 +27,56 @@ test "a squeeze is announced, and so is one that asked too much" {
   expect stories(:ruler, [refused])[0] == "Nib canceled orders rather than pay you $90.00."
 }
 
+test "the player hears of each real item that it bought or supplied, and of its canceled orders" {
+  (mine, nibs) = (Listing { seller: :you, price: 2.00 }, Listing { seller: :nib, price: 2.00 })
+  (sale, story) = each(
+    (
+      Sale { seller: :nib, price: 2.00, sourced: mine },
+      "Nib sold 1 ruler at $2.00, had none, and paid you $2.00 apiece.",
+    ),
+    (
+      Sale { seller: :you, price: 3.00, sourced: nibs },
+      "You sold 1 ruler at $3.00, had none, and paid Nib $2.00 apiece.",
+    ),
+    (
+      Sale { seller: :you, price: 1.99, sourced: nibs },
+      "You sold 1 ruler at $1.99, had none, and paid Nib $2.00 for it!",
+    ),
+    (
+      Sale { seller: :ream, price: 1.99, sourced: nibs },
+      "Ream sold 1 ruler at $1.99, had none, and paid Nib $2.00 for it!",
+    ),
+  )
+  expect stories(:ruler, [visit(sale)]) == [story]
+
+  // A robot's everyday resale isn't news, and nor is an order that it cancels over a robot's price.
+  resale = Sale { seller: :ream, price: 3.00, sourced: nibs }
+  orders = [
+    Canceled { seller: :you, cheapest_real: none },
+    Canceled { seller: :acme, cheapest_real: nibs },
+  ]
+  expect stories(:ruler, [visit(resale, canceled: orders), visit(resale, canceled: orders)])
+    == ["You had to cancel orders, with no real item at a price you could pay."]
+}
+
+test "the news has each good's stories under the day" {
+  var game = Game(1)
+  game.buy_wholesale(:pencil, 6)
+  game.set_price(:pencil, 2.40)
+  tradings = game.play_day()
+  expect news(game, tradings) == """
+
+    === Day 1 ===
+    pencil: You sold 1 pencil at $2.40.
+    pencil: 4 shoppers left with $1.10 to $1.89 unspent.
+    eraser: Blotter sold 1 eraser at $2.17, had none, and paid Gumdrop $19.83 for it!
+    eraser: 5 shoppers left with $1.42 to $4.65 unspent.
+    notebook: 7 shoppers left with $4.01 to $12.20 unspent.
+    ruler: 2 shoppers left with $2.23 to $2.28 unspent.
+
+    """
+}
+
 test "losing three quarters of a price is a crash" {
   expect [change(none, 1), change(4, 4), change(4, 4.01), change(4, 1.01), change(4, 1)]
     == ["new", "", "up", "down", "CRASH"]

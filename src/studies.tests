@@ -33,3 +33,15 @@ test "the column that a robot watches is the steady one" {
 
     """
 }
+
+test "a robot's study has its last ten days, and only the rivals that it could have seen in them" {
+  var market = small_market()
+  for _ in 0..9 { market.post(none) }
+  expect robot_ratios(market, :nib).lines()[1].contains("You")
+
+  market.post(5.00)
+  rows =
+    robot_ratios(market, :nib).lines()[1..].map(line => line.words().list().map(word => Text(word)))
+  expect rows[0] == ["DAY", "PRICE", "Ream", "cheapest", "dearest"]
+  expect rows[1..].map(row => row[0]) == List.filled_by(10, at => "{at - 7}")
+}
