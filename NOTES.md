@@ -17,7 +17,8 @@
 7. The million dollar pencil can be sold in every season.
 
 ## Other rules
-- Robots reprice for ten days before day 0 with no trading, so histories begin at day -10.
+- Robots reprice for ten days before day 0 with no trading, so histories begin at day -10. That
+  day has no yesterday, so the robots open in turn, each pricing from those that opened before it.
 - A day goes: everyone posts, shoppers buy, robots restock from the wholesaler as far as their cash
   goes. So stock that you buy from a robot is missing for the whole of the next day.
 - Each good has 4 to 7 shoppers a day, with budgets of 2 to 16 times its wholesale cost. They depend

@@ -31,25 +31,59 @@ about where you want to be on the day that it crashes.
 The closing report reveals every formula, and traces each bubble through its loop to its start.
 
 ## What's proved
-- A robot's price on every day after its first is its fixed formula applied to the listings of the
-  day before, rounded to the nearest cent, or its reset price if that's out of its bounds.
-- No shopper pays more than their budget. One who pays gets one item, and nobody leaves without one
-  if a stall has it in stock at a price that they can afford.
+**Prices**
+- A robot's price on every day after its first is its formula applied to the listings of the day
+  before, rounded to the nearest cent, or its reset price if that's out of its bounds.
+- No day's play or evening's command changes a formula or a past price. Each day lists every robot
+  once, and you at the price that you set.
+
+**Shopping**
+- Every sale is at that day's listed price, and within its shopper's budget. One who pays gets one
+  item, and nobody leaves without one if a stall has it in stock at a price that they can afford.
+- A shopper buys at the best stall that's within budget and can deliver. A tie in price goes to the
+  most stars, and a tie in stars to the lowest price.
+- A seller without stock buys the cheapest real item, at its listed price, and a robot's before
+  yours if they tie. It takes one loss a day on a good at most, and never pays more than the higher
+  of its prices for today and yesterday.
+- These rules are proved for the stars, shoppers and prices of yesterday that they're given. That
+  the game gives them the right ones is only tested.
+
+**Money and stock**
 - Every item delivered came from the wholesaler, and is never in two places. No seller hands over
   an item that it doesn't have or spends cash that it lacks.
-- Money is whole cents, and the sellers' cash always equals what they started with, plus what
-  shoppers paid, less what went on wholesale stock and studies.
-- A purchase or a study that's refused changes nothing. A study that's recorded as paid for this
-  evening is free, and paying records it.
+- Money is whole cents, and the sellers' cash always equals what they were dealt at the start, plus
+  what shoppers paid, less what went on wholesale stock and studies. Nothing is added in mid-season.
+- A shopper's money goes to the stall that made the sale, less what that pays for a real item, and
+  no other seller's cash or stock moves. By day, your cash changes by just your share of the sales.
+- Restocking only turns a robot's cash into stock at the wholesale cost, and fills its shelf unless
+  the cash runs out.
+
+**Commands**
+- A line that's refused changes nothing. A purchase is refused just when the robot, the stock or the
+  cash isn't there, and otherwise you get the items at the listed or wholesale price.
+- A study costs its fee, and is then free for the rest of the evening.
+
+**What you're shown**
+- The board, the news and the studies read the same whatever the formulas and the robots' cash are,
+  given the same prices, stars, stock and sales. Other replies, such as help and receipts, are only
+  tested for that.
+- The two calls that reveal formulas are only made for the last reply, and nothing is played after.
+- Each row that's gathered for the board has a seller's price of today and of yesterday, and its own
+  stock. Laying the rows out as text is only tested.
+- In each bubble's trail, every price was really listed, and was really copied from the next one, a
+  day earlier. It goes back to a price that wasn't copied, and its loop is a stretch of it that
+  begins and ends with the same seller. Putting that into words is only tested.
 
 ## What's only tested
-- That shoppers are charged the price on the board, which stall they choose, and when a seller
-  without stock takes a loss.
-- Reading commands, and all that's printed: the board, the news, the studies and the closing report
-  with its loops.
-- That the formulas stay hidden until the report. The build also keeps other modules from asking a
-  market for them.
-- That the prize can be won. A scripted player that reads only the board wins the first 400 seasons,
-  and others picked at random.
+- Whole seasons of random play, against a plain model of the rules that's compared on everyone's
+  cash and stock and on each day's printed board. That covers the order of a day, the stars, that
+  robots don't overstock, and which sales count as squeezes.
+- Which prices make up each bubble, with its peak and its end, and that the report leaves none out.
+- Reading commands, and the wording and figures of all that's printed.
+- That the prize can be won, and that it takes a pencil and $1,000,000. A scripted player that uses
+  only what the board and the news show wins the first 400 seasons, and others picked at random.
 
-Indexes and overflow are checked at run time where they aren't proved.
+## What's checked at run time
+- That no two robots of a good share a name, or have yours, when a season is dealt.
+- That no day is played after day 30.
+- Indexes and overflow, where they aren't proved. The proofs above are about calls that don't panic.
