@@ -223,12 +223,5 @@ pub proof fn screens_ignore_formulas(one: Game, other: Game, tradings: [Trading]
   claim board(one) == board(other)
 
   prove holdings_of(one) == holdings_of(other)
-  prove every at, market in one.markets {
-    rows_of(market, one.ledger) == rows_of(other.markets[at], other.ledger)
-  } by {
-    prove other.markets[at].history.size > 1
-    prove market.latest() == other.markets[at].latest()
-  }
-
   prove board_rows(one) == board_rows(other)
 }
