@@ -33,11 +33,13 @@ expect [rank(20), rank(20.01), rank(200)] == ["Blunt Pencil", "Honest Stationer"
 expect [rank(199.99), rank(999.99), rank(1000), rank(9999.99), rank(10_000)]
   == ["Honest Stationer", "Sharp Pencil", "Robot Whisperer", "Robot Whisperer", "Bubble Baron"]
 
-fn result_after(lines: [Str]) -> List<Text> {
+fn game_after(lines: [Str]) -> Game {
   var game = Game(1)
   for line in lines { _ = session.respond(edit game, line) }
-  result_lines(game)
+  game
 }
+
+fn result_after(lines: [Str]) -> List<Text> { result_lines(game_after(lines)) }
 
 test "the result tells of the best squeeze, and of the cash" {
   expect result_after(["buy 1 ruler"])[3..] == [
@@ -60,6 +62,26 @@ test "the result tells of the best squeeze, and of the cash" {
       "  You made 2 squeezes. In the best, Kraft paid you $140.00 on day 3.",
       "  You opened with $20.00. You close with $177.20.",
     ]
+}
+
+// The lines about each bubble, in a report or a part of one.
+fn told_bubbles(report: Str) -> List<List<Text>> {
+  var told = List<List<Text>>()
+  for line in report.lines() {
+    if line.starts_with("  Bubble: ") { told.push([line.trim()]) }
+    if line.starts_with("    ") { told[told.size - 1].push(line.trim()) }
+  }
+
+  told
+}
+
+test "a bubble's loop is told even if its peak was copied straight from the player" {
+  // The first price goes round the loop until day 19. The second makes the peak, and crashes.
+  var game = game_after(["price pencil 1000", "n", "price pencil 1,200,000", "n", "unlist pencil"])
+  for _ in 0..20 { _ = game.play_day() }
+  told = told_bubbles(closing_report(game))[1]
+  expect told[0] == "Bubble: Legible reached $2,700,000.00 on day 3. It was gone by day 20."
+  expect told.last() == "Loop: Legible copied Octavo, who copied Legible, x2.246 every 2 days."
 }
 
 // What follows works the bubbles out again from NOTES.md, with none of the game's code for that.
