@@ -1,4 +1,6 @@
 import random
+import ./goods { Good }
+import ./money { Price }
 import ./restless
 import ./session
 
@@ -168,5 +170,43 @@ test "the report has each formula, and just the bubbles that happened" (seed: In
         trail.links[0].price == highest and section.contains(lines.join("\n"))
       })
     }
+  }
+}
+
+fn has_loop(trail: Traced) -> Bool {
+  Set.of(trail.links.map(link => link.seller)).size < trail.links.size
+}
+
+// Reads the printed lines, so it shares nothing with the code that chooses what to tell.
+fn is_told_by(lines: [Text], trails: [Traced], history_size: Int) -> Bool {
+  prices = trails.map(trail => trail.links[0])
+  burst = (prices.map(link => link.position).max() else panic("it's not empty")) + 1
+  ending = if burst == history_size {
+    "lasted to the close"
+  } else {
+    "was gone by day {burst - 10}"
+  }
+
+  tells_peak = prices.any(peak => {
+    reached = "{peak.seller.title} reached {dollars(peak.price)} on day {peak.position - 10}"
+    lines[0] == "Bubble: {reached}. It {ending}." and prices.all(link => link.price <= peak.price)
+  })
+
+  tells_peak and lines.any(line => line.starts_with("Loop: ")) == trails.any(has_loop)
+}
+
+test "each bubble is told in full, whatever the player lists" (seed: Int, good: Good) {
+  var game = Game(seed), rng = random.new(seed)
+  while not game.is_over() {
+    cents = rng.between(1, 10.pow(rng.between(3, 8)))
+    game.set_price(good, if rng.below(2) == 0 { Price.units(cents) } else { none })
+    _ = game.play_day()
+  }
+
+  market = game.market(good)
+  told = told_bubbles(market_lines(market).join("\n"))
+  trails = inflated_trails(market)
+  for _, group in trails.group_by(trail => bubble_key(trail, trails)) {
+    expect told.any(lines => is_told_by(lines, group, market.history.size))
   }
 }
