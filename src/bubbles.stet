@@ -13,8 +13,8 @@ pub data Link { position: Int, seller: Seller, price: Price }
 // A listing, and those that it was copied from, newest first and a day apart.
 pub type Trail = List<Link> where it.size > 0
 
-// `trail` leads from the bubble's highest price, and `last_position` is its last inflated day.
-pub data Bubble { trail: Trail, last_position: Int }
+// The trail of each of a bubble's inflated prices.
+pub data Bubble { trails: List<Trail> } where trails.size > 0
 
 // Each link was really listed, and really copied from the next. The last wasn't copied from anyone.
 spec fn really_happened(market: Market, trail: [Link]) -> Bool {
@@ -36,55 +36,90 @@ spec fn was_listed(market: Market, link: Link) -> Bool {
 
 spec fn listing_of(link: Link) -> Listing { Listing { seller: link.seller, price: link.price } }
 
-pub fn Bubble.peak(self) -> Link { @trail[0] }
+pub fn Bubble.peak_trail(self) -> read Trail {
+  @trails.max_by(trail => trail[0].price) else panic("a bubble has a trail")
+}
 
-pub fn Bubble.start(self) -> Link { start_of(@trail) }
+pub fn Bubble.peak(self) -> Link { @peak_trail()[0] }
 
-// The lap nearest the peak that begins and ends with the same robot, newest first. There's none
-// if the robots only copied the player.
+pub fn Bubble.start(self) -> Link { start_of(@peak_trail()) }
+
+// Its last inflated day.
+pub fn Bubble.last_position(self) -> Int {
+  @trails.map(trail => trail[0].position).max() else panic("a bubble has a trail")
+}
+
+// The loop behind the highest price that has one. That needn't be the peak, which may have been
+// copied straight from the player.
 pub fn Bubble.lap(self) -> [Link]? {
   claim match result {
-    some(lap) => lap.size > 1
-      and lap[0].seller == lap[lap.size - 1].seller
-      and any begin in 0..=@trail.size - lap.size { lap == @trail[begin..begin + lap.size] }
-    none => every end, link in @trail {
-      every at in 0..end { @trail[at].seller != link.seller }
-    }
+    some(lap) => any trail in @trails { is_lap_of(lap, trail) }
+    none => every trail in @trails { has_no_loop(trail) }
   }
 
-  for end, link in @trail {
-    if @trail[..end].find_where(later => later.seller == link.seller) is some(begin) {
-      return @trail[begin..end + 1]
+  lap_of(try @trails.max_by(trail => (lap_of(trail) is not none, trail[0].price.units)))
+}
+
+// The newest stretch that begins and ends with the same robot.
+fn lap_of(trail: [Link]) -> [Link]? {
+  claim match result {
+    some(lap) => is_lap_of(lap, trail)
+    none => has_no_loop(trail)
+  }
+
+  for end, link in trail {
+    if trail[..end].find_where(later => later.seller == link.seller) is some(begin) {
+      return trail[begin..end + 1]
     }
   }
 
   none
 }
 
+spec fn is_lap_of(lap: [Link], trail: [Link]) -> Bool {
+  lap.size > 1
+    and lap[0].seller == lap[lap.size - 1].seller
+    and any begin in 0..=trail.size - lap.size { lap == trail[begin..begin + lap.size] }
+}
+
+spec fn has_no_loop(trail: [Link]) -> Bool {
+  every end, link in trail {
+    every at in 0..end { trail[at].seller != link.seller }
+  }
+}
+
 // A bubble is all the inflated prices that go back to the same start. Going by dates wouldn't do,
 // since the player can start one while another is still growing.
 pub fn find_bubbles(market: Market) -> List<Bubble> {
-  claim every bubble in result { really_happened(market, bubble.trail) }
+  claim every bubble in result {
+    every trail in bubble.trails { really_happened(market, trail) }
+  }
 
   trails = inflated_links(market).map(link => trace_back(market, link))
   by_robots = trails.filter(trail => start_of(trail).seller != :you)
   by_player = trails.filter(trail => start_of(trail).seller == :you)
-  (gather(by_robots) + gather(by_player)).sorted_by(bubble => bubble.peak().position)
+  prove every trail in trails { really_happened(market, trail) }
+  bubbles = gather(by_robots) + gather(by_player)
+  prove every bubble in bubbles {
+    every trail in bubble.trails { trails.has(trail) }
+  }
+
+  bubbles.sorted_by(bubble => bubble.peak().position)
 }
 
 // A loop of n robots carries n trails, which start on consecutive days, so those count as one.
 fn gather(trails: [Trail]) -> List<Bubble> {
-  claim every bubble in result { trails.has(bubble.trail) }
+  claim every bubble in result {
+    every trail in bubble.trails { trails.has(trail) }
+  }
 
   var bubbles = List<Bubble>(), previous_start: Int? = none
   for trail in trails.sorted_by(trail => start_of(trail).position) {
     start = start_of(trail).position
     if previous_start is some(previous) and start <= previous + 1 {
-      edit bubble = bubbles[bubbles.size - 1]
-      bubble.last_position = max(bubble.last_position, trail[0].position)
-      if trail[0].price > bubble.peak().price { bubble.trail = trail }
+      bubbles[bubbles.size - 1].trails.push(trail)
     } else {
-      bubbles.push(Bubble { trail, last_position: trail[0].position })
+      bubbles.push(Bubble { trails: [trail] })
     }
 
     previous_start = start

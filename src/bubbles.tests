@@ -24,7 +24,7 @@ test "each spiral is one bubble, traced through its loop to its start" {
   [first, second] = find_bubbles(pair_after(List.filled(12, none))) else panic("expected two")
   expect first.peak() == Link { position: 5, seller: :acme, price: 54.00 }
   expect first.start() == Link { position: 0, seller: :nib, price: 2.00 }
-  expect first.last_position == 7
+  expect first.last_position() == 7
   expect first.lap()?.map(link => link.seller) == [Seller.acme, :nib, :acme]
   expect second.start() == Link { position: 7, seller: :acme, price: 2.00 }
 }
@@ -58,9 +58,9 @@ test "every link is a real listing, and every inflated day is in a bubble" (
 
   bubbles = find_bubbles(market)
 
-  for bubble in bubbles {
-    for age, link in bubble.trail {
-      expect link.position == bubble.peak().position - age
+  for trail in bubbles.flat_map(bubble => bubble.trails) {
+    for age, link in trail {
+      expect link.position == trail[0].position - age
       expect price_of(market.history[link.position], link.seller) == link.price
     }
   }
@@ -70,7 +70,7 @@ test "every link is a real listing, and every inflated day is in a bubble" (
       listing => listing.seller != :you and listing.price > good.cost * 20
     ) {
       expect bubbles.any(
-        bubble => position <= bubble.last_position and listing.price <= bubble.peak().price
+        bubble => position <= bubble.last_position() and listing.price <= bubble.peak().price
       )
     }
   }

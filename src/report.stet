@@ -44,7 +44,7 @@ fn describe(formula: Formula) -> Text {
 fn bubble_lines(bubble: Bubble, history_size: Int) -> List<Text> {
   peak = bubble.peak()
   start = bubble.start()
-  burst = bubble.last_position + 1
+  burst = bubble.last_position() + 1
   ending = if burst == history_size {
     "lasted to the close"
   } else {
@@ -56,7 +56,7 @@ fn bubble_lines(bubble: Bubble, history_size: Int) -> List<Text> {
     "    Start: {name_of(start.seller)} asked {price_and_day(start)}.",
     match bubble.lap() {
       some(lap) => "    Loop: {chain(lap)}, {lap_gain(lap)} every {lap.size - 1} days."
-      none => "    No full loop: {chain(bubble.trail)}."
+      none => "    No full loop: {chain(bubble.peak_trail())}."
     },
   ]
 }

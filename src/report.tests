@@ -18,12 +18,13 @@ test "a bubble is told with its peak, its start and its loop" {
     Link { position: 11, seller: :acme, price: 50.00 },
     Link { position: 10, seller: :you, price: 25.00 },
   ]
-  expect bubble_lines(Bubble { trail, last_position: 14 }, 20) == [
+  after_peak = [Link { position: 14, seller: :nib, price: 81.00 }] + trail
+  expect bubble_lines(Bubble { trails: [trail, after_peak] }, 20) == [
     "  Bubble: Acme reached $90.00 on day 3. It was gone by day 5.",
     "    Start: you asked $25.00 on day 0.",
     "    Loop: Acme copied Nib, who copied Acme, x1.800 every 2 days.",
   ]
-  expect bubble_lines(Bubble { trail: trail[2..], last_position: 11 }, 12) == [
+  expect bubble_lines(Bubble { trails: [trail[2..]] }, 12) == [
     "  Bubble: Acme reached $50.00 on day 1. It lasted to the close.",
     "    Start: you asked $25.00 on day 0.",
     "    No full loop: Acme copied you.",
@@ -161,13 +162,10 @@ test "the report has each formula, and just the bubbles that happened" (seed: In
     expect section.count("  Bubble: ") == groups.size
     expect section.contains("No bubbles.") == groups.is_empty()
     for _, group in groups {
-      highest = group.map(trail => trail.links[0].price).max()
-      last_position = group.map(trail => trail.links[0].position).max() else panic("it's not empty")
-
       // If several listings tie for the peak, any of them may be the one that's told.
-      expect group.any(trail => {
-        lines = bubble_lines(Bubble { trail: trail.links, last_position }, market.history.size)
-        trail.links[0].price == highest and section.contains(lines.join("\n"))
+      expect group.any(first => {
+        bubble = Bubble { trails: [first.links] + group.map(trail => trail.links) }
+        section.contains(bubble_lines(bubble, market.history.size).join("\n"))
       })
     }
   }
