@@ -87,6 +87,16 @@ test "a bubble's loop is told even if its peak was copied straight from the play
   expect told.last() == "Loop: Legible copied Octavo, who copied Legible, x2.246 every 2 days."
 }
 
+test "a bubble starts with the first price that fed it, even if a later one made its peak" {
+  var game = game_after(["price ruler 100"])
+  for _ in 0..25 { _ = game.play_day() }
+  game.set_price(:ruler, 101.00)
+  for _ in 0..5 { _ = game.play_day() }
+  told = told_bubbles(market_lines(game.market(:ruler)).join("\n"))[0]
+  expect told[0] == "Bubble: Foolscap reached $125.24 on day 27. It lasted to the close."
+  expect told[1] == "Start: you asked $100.00 on day 1."
+}
+
 // What follows works the bubbles out again from NOTES.md, with none of the game's code for that.
 
 // The listing that a robot copied, found by trying its formula on the day before.
