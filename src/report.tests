@@ -200,7 +200,15 @@ fn is_told_by(lines: [Text], trails: [Traced], history_size: Int) -> Bool {
     lines[0] == "Bubble: {reached}. It {ending}." and prices.all(link => link.price <= peak.price)
   })
 
-  tells_peak and lines.any(line => line.starts_with("Loop: ")) == trails.any(has_loop)
+  starts = trails.map(trail => trail.start)
+  tells_start = starts.any(start => {
+    asked = "{name_of(start.seller)} asked {dollars(start.price)} on day {start.position - 10}"
+    lines[1] == "Start: {asked}." and starts.all(link => link.position >= start.position)
+  })
+
+  tells_peak
+    and tells_start
+    and lines.any(line => line.starts_with("Loop: ")) == trails.any(has_loop)
 }
 
 test "each bubble is told in full, whatever the player lists" (seed: Int, good: Good) {
