@@ -32,5 +32,7 @@
 - The only limit on your price is what can be counted, $92,233,720,368,547,758.07.
 - The board says CRASH when a price is a quarter of yesterday's or less.
 - A bubble is all the robots' prices above 20 times wholesale that trace back to the same start.
-  Starts on consecutive days count as one, but yours are kept apart from the robots'.
+  Starts on consecutive days count as one, but yours are kept apart from the robots'. The report gives
+  the earliest, and the one that led to the peak if that's later. It shows the loop behind the
+  highest price that has one.
 - The season goes on after the prize is won. Nothing is saved.

@@ -42,7 +42,13 @@ pub fn Bubble.peak_trail(self) -> read Trail {
 
 pub fn Bubble.peak(self) -> Link { @peak_trail()[0] }
 
-pub fn Bubble.start(self) -> Link { start_of(@peak_trail()) }
+// The first price that fed it. The peak may go back to a later one.
+pub fn Bubble.start(self) -> Link {
+  claim any trail in @trails { start_of(trail) == result }
+  claim every trail in @trails { result.position <= start_of(trail).position }
+
+  start_of(@trails.min_by(trail => start_of(trail).position) else panic("a bubble has a trail"))
+}
 
 // Its last inflated day.
 pub fn Bubble.last_position(self) -> Int {
@@ -128,7 +134,7 @@ fn gather(trails: [Trail]) -> List<Bubble> {
   bubbles
 }
 
-fn start_of(trail: Trail) -> Link { trail[trail.size - 1] }
+pub fn start_of(trail: Trail) -> Link { trail[trail.size - 1] }
 
 fn inflated_links(market: Market) -> List<Link> {
   claim every link in result { was_listed(market, link) }

@@ -1,5 +1,5 @@
 // The closing report: every formula, the loop behind each bubble, and how the player did.
-import ./bubbles { Bubble, Link, find_bubbles }
+import ./bubbles { Bubble, Link, find_bubbles, start_of }
 import ./game { Game, day_at, starting_cash }
 import ./market { Market }
 import ./money { Cash, dollars, ratio }
@@ -51,15 +51,21 @@ fn bubble_lines(bubble: Bubble, history_size: Int) -> List<Text> {
     "was gone by day {day_at(burst)}"
   }
 
-  [
+  var lines: List<Text> = [
     "  Bubble: {peak.seller.title} reached {price_and_day(peak)}. It {ending}.",
-    "    Start: {name_of(start.seller)} asked {price_and_day(start)}.",
-    match bubble.lap() {
-      some(lap) => "    Loop: {chain(lap)}, {lap_gain(lap)} every {lap.size - 1} days."
-      none => "    No full loop: {chain(bubble.peak_trail())}."
-    },
+    "    Start: {asked(start)}.",
   ]
+  push = start_of(bubble.peak_trail())
+  if push.position != start.position { lines.push("    Push to the peak: {asked(push)}.") }
+  lines.push(match bubble.lap() {
+    some(lap) => "    Loop: {chain(lap)}, {lap_gain(lap)} every {lap.size - 1} days."
+    none => "    No full loop: {chain(bubble.peak_trail())}."
+  })
+
+  lines
 }
+
+fn asked(link: Link) -> Text { "{name_of(link.seller)} asked {price_and_day(link)}" }
 
 fn price_and_day(link: Link) -> Text { "{dollars(link.price)} on day {day_at(link.position)}" }
 

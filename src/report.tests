@@ -95,6 +95,8 @@ test "a bubble starts with the first price that fed it, even if a later one made
   told = told_bubbles(market_lines(game.market(:ruler)).join("\n"))[0]
   expect told[0] == "Bubble: Foolscap reached $125.24 on day 27. It lasted to the close."
   expect told[1] == "Start: you asked $100.00 on day 1."
+  expect told[2..]
+    == ["Push to the peak: you asked $101.00 on day 26.", "No full loop: Foolscap copied you."]
 }
 
 // What follows works the bubbles out again from NOTES.md, with none of the game's code for that.
