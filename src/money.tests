@@ -20,6 +20,8 @@ test "a comma only separates thousands" {
   expect parse_price(each("2,50", ",100", "1,0000", "1.0,0", "1,000,")) is none
 }
 
+test "half a dollar with a decimal comma isn't read as $500" { expect parse_price("0,500") is none }
+
 test "a price too large to count is refused" {
   expect parse_price("92233720368547758.07") is not none
   expect parse_price("92233720368547758.08") is none
