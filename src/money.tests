@@ -22,6 +22,18 @@ test "a comma only separates thousands" {
 
 test "half a dollar with a decimal comma isn't read as $500" { expect parse_price("0,500") is none }
 
+test "a price is only read with commas if its dollars are written as the game prints them" {
+  var texts: List<Text> = [""]
+  for _ in 0..7 {
+    texts = texts.flat_map(text => ["0", "1", ",", "."].map(next => "{text}{next}"))
+    for text in texts {
+      if text.has(',') and parse_price(text) is some(price) {
+        expect "${text.cut('.').0}" == dollars(price).cut('.').0
+      }
+    }
+  }
+}
+
 test "a price too large to count is refused" {
   expect parse_price("92233720368547758.07") is not none
   expect parse_price("92233720368547758.08") is none
