@@ -25,7 +25,7 @@ pub fn parse_price(text: Str) -> Price? {
   number = text.trim_prefix("$")
   digits = number.replace(",", "")
   if not digits.bytes.all(byte => byte.is_digit() or byte == '.') { return none }
-  if number.has(',') and digits.with_commas() != number { return none }
+  if number.has(',') and (digits.with_commas() != number or number.starts_with("0")) { return none }
 
   Price.of(try Usd.read(digits))
 }
