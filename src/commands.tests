@@ -11,6 +11,10 @@ test "each command is read, in any case and spacing" {
   expect parse("quit") == :quit
 }
 
+test "a count may have a comma, as a price may" {
+  expect parse("buy 1,000 pencils") == :buy_wholesale(:pencil, 1000)
+}
+
 test "a mistake is named" {
   expect parse(each("", "dance", "next please")) fails :unknown_command
   expect parse(each("buy", "buy pencil 10", "buy -1 pencils")) fails :buy_usage
