@@ -15,6 +15,12 @@ test "a count may have a comma, as a price may" {
   expect parse("buy 1,000 pencils") == :buy_wholesale(:pencil, 1000)
 }
 
+test "any count can be typed as the game prints it, or without its commas" (count: Count) {
+  typed = each(count.with_commas(), "{count}")
+  expect parse("buy {typed} pencils") == :buy_wholesale(:pencil, count)
+  expect parse("buy {typed} from nib") == :buy_from(:nib, count)
+}
+
 test "a mistake is named" {
   expect parse(each("", "dance", "next please")) fails :unknown_command
   expect parse(each("buy", "buy pencil 10", "buy -1 pencils")) fails :buy_usage
