@@ -1,7 +1,7 @@
 // Reads a line that the player typed.
 import ./game { Count, Topic }
 import ./goods { Good }
-import ./money { Price, parse_price }
+import ./money { Price, parse_price, plain_digits }
 import ./sellers { Seller }
 
 pub type Command =
@@ -60,5 +60,6 @@ fn parse_topic(word: Str) -> Topic {
 }
 
 fn parse_count(word: Str) -> Count {
-  Count.of(word.to_int() else fail Mistake.bad_count) else fail Mistake.bad_count
+  number = plain_digits(word)?.to_int() else fail Mistake.bad_count
+  Count.of(number) else fail Mistake.bad_count
 }

@@ -27,6 +27,7 @@ test "a mistake is named" {
   expect parse(
     each("buy 0 pencils", "buy 1.5 pencils", "buy -1 from nib", "buy 99999999999999999999 pencils")
   ) fails :bad_count
+  expect parse(each("buy 1,5 pencils", "buy 0,005 pencils", "buy +1 from nib")) fails :bad_count
   expect parse(each("buy 1 pony", "price pony 1", "unlist pony")) fails :unknown_good
   expect parse(each("study", "study nib hard")) fails :study_usage
   expect parse(each("buy 1 from bob", "study bob")) fails :unknown_name

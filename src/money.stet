@@ -19,13 +19,17 @@ pub fn ratio(price: Price, base: Price) -> Text {
   "x{multiple.text().with_commas()}"
 }
 
-// Reads a price such as 3, 2.50 or $1,000,000. A fraction of a cent is refused, and so is a comma
-// that doesn't separate thousands, since "2,50" isn't meant as $250.
+// Reads a price such as 3, 2.50 or $1,000,000. A fraction of a cent is refused.
 pub fn parse_price(text: Str) -> Price? {
-  number = text.trim_prefix("$")
+  Price.of(try Usd.read(try plain_digits(text.trim_prefix("$"))))
+}
+
+// Takes the commas out of an unsigned number. One that doesn't separate thousands is refused, since
+// "2,50" isn't meant as 250, nor "0,500" as 500.
+pub fn plain_digits(number: Str) -> Text? {
   digits = number.replace(",", "")
   if not digits.bytes.all(byte => byte.is_digit() or byte == '.') { return none }
   if number.has(',') and (digits.with_commas() != number or number.starts_with("0")) { return none }
 
-  Price.of(try Usd.read(digits))
+  digits
 }
