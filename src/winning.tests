@@ -114,8 +114,8 @@ test "left alone, the pencil passes a million and crashes within the season" (se
   expect game.day >= 20
 }
 
-// The first season, played until the pencil's middleman has been sold one at this price.
-fn after_squeeze_at(price: Price) -> Game {
+// The first season, set up to sell the pencil's middleman one at this price, on day 13 or later.
+fn before_squeeze_at(price: Price, day: Int) -> Game {
   var game = Game(1)
   for line in ["buy 16 notebooks", "price notebook 6", "n", "n", "price notebook 327", "n", "n"] {
     say(edit game, line)
@@ -128,8 +128,14 @@ fn after_squeeze_at(price: Price) -> Game {
     say(edit game, "n")
   }
 
+  while game.day < day - 3 { say(edit game, "n") }
   for line in ["price pencil 500,000", "n", "price pencil 9,000,000", "n"] { say(edit game, line) }
   corner(edit game, :pencil, price)
+  game
+}
+
+fn after_squeeze_at(price: Price) -> Game {
+  var game = before_squeeze_at(price, 13)
   say(edit game, "n")
   expect game.squeezes.any(squeeze => squeeze.good == :pencil and squeeze.price == price)
   game
@@ -145,4 +151,11 @@ test "the prize is announced once, and the season goes on to a report that has i
   reply = session.respond(edit game, "next")
   expect not reply.is_last and not reply.text.contains("MILLION DOLLAR")
   expect session.close(game).text.ends_with("MILLION DOLLAR PENCIL, to Legible on day 13.\n")
+}
+
+test "a player who wins on the last day isn't told to play on" {
+  var game = before_squeeze_at(1_000_000, 30)
+  reply = session.respond(edit game, "next")
+  expect reply.is_last and reply.text.ends_with("to Legible on day 30.\n")
+  expect not reply.text.contains("Play on")
 }
