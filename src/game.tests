@@ -172,3 +172,13 @@ test "only a pencil wins the prize" {
   game = Game { ..Game(1), squeezes: [Squeeze { day: 1, good, robot: :nib, price: prize_price }] }
   expect (game.prize_sale() is not none) == (good == :pencil)
 }
+
+test "the prize is announced on any day, and more play is offered just when there is some" {
+  day = each(1..=season_days)
+  var game = Game(1)
+  while game.day < day - 1 { _ = game.play_day() }
+  game.squeezes.push(Squeeze { day, good: :pencil, robot: :nib, price: prize_price })
+  reply = session.respond(edit game, "next")
+  expect reply.text.cut_text("Closing report").0.contains("YOU SOLD THE MILLION DOLLAR PENCIL")
+  expect reply.text.contains("Play on") == not reply.is_last
+}
