@@ -1,3 +1,5 @@
+import ./goods
+
 test "a line that's refused is explained, and changes nothing" {
   (line, answer) = each(
     ("buy 41 pencils", "At $0.50 each, you can afford 40.\n"),
@@ -59,4 +61,11 @@ test "the formulas are told only in the last reply" (seed: Int, quits_early: Boo
   expect not shown.contains("resets to") and not shown.contains("Loop")
   last = respond(edit game, if quits_early { "quit" } else { "next" })
   expect last.is_last and last.text.contains("resets to") and last.text.contains("Loop")
+}
+
+test "a good that's typed in place of a robot isn't said not to be a good" {
+  var game = Game(1)
+  good = each(goods.Good.all)
+  expect respond(edit game, "buy 1 from {each(good.name, good.plural)}").text
+    == "That isn't a robot. Type look to see their names.\n"
 }
