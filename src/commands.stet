@@ -18,6 +18,7 @@ pub type Command =
 pub table Mistake | advice: Str {
   unknown_command | "I don't know that command. Type help for the list."
   unknown_good    | "The goods are pencil, eraser, notebook, ruler and stapler."
+  unknown_robot   | "That isn't a robot. Type look to see their names."
   unknown_name    | "That isn't a good or a robot. Type look to see their names."
   bad_count       | "The number to buy has to be a whole number, 1 or more."
   bad_price       | "A price is in dollars and whole cents, from 0.01 to 92,233,720,368,547,758.07."
@@ -53,10 +54,11 @@ fn find_good(word: Str) -> Good? {
 
 fn parse_good(word: Str) -> Good { find_good(word) else fail Mistake.unknown_good }
 
-fn parse_robot(word: Str) -> Seller { Seller.from_name(word) else fail Mistake.unknown_name }
+fn parse_robot(word: Str) -> Seller { Seller.from_name(word) else fail Mistake.unknown_robot }
 
 fn parse_topic(word: Str) -> Topic {
-  if find_good(word) is some(good) { :good(good) } else { :robot(parse_robot(word)) }
+  if find_good(word) is some(good) { return :good(good) }
+  :robot(Seller.from_name(word) else fail Mistake.unknown_name)
 }
 
 fn parse_count(word: Str) -> Count {

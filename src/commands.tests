@@ -30,7 +30,8 @@ test "a mistake is named" {
   expect parse(each("buy 1,5 pencils", "buy 0,005 pencils", "buy +1 from nib")) fails :bad_count
   expect parse(each("buy 1 pony", "price pony 1", "unlist pony")) fails :unknown_good
   expect parse(each("study", "study nib hard")) fails :study_usage
-  expect parse(each("buy 1 from bob", "study bob")) fails :unknown_name
+  expect parse("buy 1 from bob") fails :unknown_robot
+  expect parse("study bob") fails :unknown_name
   expect parse(each("price pencil 0", "price pencil 1.001")) fails :bad_price
   expect parse(each("price pencil", "unlist")) fails :price_usage
 }
