@@ -63,6 +63,9 @@ pub type Game {
     }
   }
 
+  // The player's prices stand until the player changes them.
+  claim every method except [set_price] { @prices == old @prices }
+
   // A study stays paid for until the next day.
   claim every method except [play_day] {
     every paid in old @studied_today { @studied_today.has(paid) }
@@ -188,6 +191,9 @@ pub fn Game.pay_to_study(edit self, topic: Topic) -> Cash {
     result == if (old @studied_today).has(topic) { 0 } else { fee(topic) }
   }
 
+  // A fee pays for no other study.
+  claim every paid in @studied_today { paid == topic or (old @studied_today).has(paid) }
+
   // It's only refused if it isn't paid for, and is too dear or is about a robot that isn't there.
   claim fails
     == (not (old @studied_today).has(topic)
@@ -220,6 +226,8 @@ pub fn Game.play_day(edit self) -> List<Trading> {
   // Those sales are all the money that comes in, and all that moves the player's cash.
   claim @ledger.paid_by_shoppers.units == old @ledger.paid_by_shoppers.units + result.sum(receipts)
   claim @cash().units == (old self).cash().units + result.sum(player_takings)
+
+  claim @studied_today.is_empty()
 
   @day += 1
   @studied_today.clear()

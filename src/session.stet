@@ -54,6 +54,15 @@ pub fn respond(edit game: Game, line: Str) -> Reply {
   // A formula is only looked up for the reply that ends the season.
   claim if Market.revealed_robots called or Market.cause called { result.is_last }
 
+  // A study is only worked out once it's paid for.
+  claim before studies.price_history(market) {
+    Game.pay_to_study(topic: Topic.good(market.good)) returned _
+  }
+
+  claim before studies.robot_ratios(_, robot) {
+    Game.pay_to_study(topic: Topic.robot(robot)) returned _
+  }
+
   if line.is_blank() { return Reply { text: "" } }
 
   obey(edit game, commands.parse(line)) catch e {
