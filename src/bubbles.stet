@@ -101,6 +101,17 @@ pub fn find_bubbles(market: Market) -> List<Bubble> {
     every trail in bubble.trails { really_happened(market, trail) }
   }
 
+  // No inflated price is left out, and nothing else counts as one.
+  claim every link: Link {
+    if is_inflated(market, link) {
+      any bubble in result { includes(bubble.trails, link) }
+    }
+  }
+
+  claim every bubble in result {
+    every trail in bubble.trails { is_inflated(market, trail[0]) }
+  }
+
   trails = inflated_links(market).map(link => trace_back(market, link))
   by_robots = trails.filter(trail => start_of(trail).seller != :you)
   by_player = trails.filter(trail => start_of(trail).seller == :you)
@@ -110,13 +121,36 @@ pub fn find_bubbles(market: Market) -> List<Bubble> {
     every trail in bubble.trails { trails.has(trail) }
   }
 
+  prove every trail in trails {
+    any bubble in bubbles { bubble.trails.has(trail) }
+  }
+
+  prove every trail in trails { is_inflated(market, trail[0]) }
+  prove every link: Link {
+    if is_inflated(market, link) { includes(trails, link) }
+  }
+
   bubbles.sorted_by(bubble => bubble.peak().position)
+}
+
+spec fn is_inflated(market: Market, link: Link) -> Bool {
+  was_listed(market, link)
+    and link.seller != :you
+    and link.price.units > market.good.cost.units * 20
+}
+
+spec fn includes(trails: [Trail], link: Link) -> Bool {
+  any trail in trails { trail[0] == link }
 }
 
 // A loop of n robots carries n trails, which start on consecutive days, so those count as one.
 fn gather(trails: [Trail]) -> List<Bubble> {
   claim every bubble in result {
     every trail in bubble.trails { trails.has(trail) }
+  }
+
+  claim every trail in trails {
+    any bubble in result { bubble.trails.has(trail) }
   }
 
   var bubbles = List<Bubble>(), previous_start: Int? = none
@@ -137,11 +171,26 @@ fn gather(trails: [Trail]) -> List<Bubble> {
 pub fn start_of(trail: Trail) -> Link { trail[trail.size - 1] }
 
 fn inflated_links(market: Market) -> List<Link> {
-  claim every link in result { was_listed(market, link) }
+  claim every link in result { is_inflated(market, link) }
+  claim every link: Link {
+    if is_inflated(market, link) { result.has(link) }
+  }
 
   var links = List<Link>()
   for position, listings in market.history {
-    for listing in listings {
+    invariant every link: Link {
+      if is_inflated(market, link) and link.position < position { links.has(link) }
+    }
+
+    for at, listing in listings {
+      invariant every link: Link {
+        if is_inflated(market, link)
+            and (link.position < position
+              or (link.position == position and listings[..at].has(listing_of(link)))) {
+          links.has(link)
+        }
+      }
+
       if listing.seller != :you and listing.price > market.good.cost * inflated_multiple {
         links.push(Link { position, seller: listing.seller, price: listing.price })
       }
