@@ -6,19 +6,26 @@
 - It doesn't say what a seller without stock does when every real item costs more than it charged.
   Here it takes the loss, if it has the cash and the item costs no more than it asked yesterday.
   Otherwise the order is canceled, and the shopper pays it nothing. The player is bound by this too.
+- It says that robots price from yesterday's listings, but the first day, -10, has no yesterday.
+  Here they open in turn, each pricing from those that opened before it that day, and the report
+  counts those prices as starts. Each could open at its reset price instead, but that changes the
+  seasons, and in some a loop opens out of step and crashes twice within a few days.
+- Should formulas be hidden from a player who runs a second copy? The welcome gives the season's
+  number, so `--seed` with that and `quit` reveals them. It could be kept for the report alone.
 
 ## Rules that must always hold
-1. A robot's price comes from yesterday's listings and its own fixed formula, and nothing else.
+1. After its first day, a robot's price comes from yesterday's listings and its own fixed formula,
+   and nothing else.
 2. No shopper pays more than their budget, however high prices climb.
 3. Nothing is delivered that doesn't exist: a seller without stock buys a real item first.
 4. Money is counted in whole cents. No cent appears or vanishes, and nobody spends what they lack.
 5. A command that's refused costs me nothing, and I don't pay twice in a day for the same study.
 6. The formulas stay hidden until the closing report, and the loops that it shows really happened.
+   It shows one for every bubble that had one.
 7. The million dollar pencil can be sold in every season.
 
 ## Other rules
-- Robots reprice for ten days before day 0 with no trading, so histories begin at day -10. That
-  day has no yesterday, so the robots open in turn, each pricing from those that opened before it.
+- Robots reprice for ten days before day 0 with no trading, so histories begin at day -10.
 - A day goes: everyone posts, shoppers buy, robots restock from the wholesaler as far as their cash
   goes. So stock that you buy from a robot is missing for the whole of the next day.
 - Each good has 4 to 7 shoppers a day, with budgets of 2 to 16 times its wholesale cost. They depend
@@ -30,6 +37,7 @@
   counts toward what it can pay.
 - A shopper whose order is canceled tries the next stall within budget.
 - The only limit on your price is what can be counted, $92,233,720,368,547,758.07.
+- A price or a count may have commas, but only between thousands.
 - The board says CRASH when a price is a quarter of yesterday's or less.
 - A bubble is all the robots' prices above 20 times wholesale that trace back to the same start.
   Starts on consecutive days count as one, but yours are kept apart from the robots'. The report gives

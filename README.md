@@ -35,7 +35,7 @@ The closing report reveals every formula, and traces each bubble through its loo
 - A robot's price on every day after its first is its formula applied to the listings of the day
   before, rounded to the nearest cent, or its reset price if that's out of its bounds.
 - No day's play or evening's command changes a formula or a past price. Each day lists every robot
-  once, and you at the price that you set.
+  once, and you at the price that you set, which no purchase, study or day's play changes.
 
 **Shopping**
 - Every sale is at that day's listed price, and within its shopper's budget. One who pays gets one
@@ -46,7 +46,8 @@ The closing report reveals every formula, and traces each bubble through its loo
   yours if they tie. It takes one loss a day on a good at most, and never pays more than the higher
   of its prices for today and yesterday.
 - These rules are proved for the stars, shoppers and prices of yesterday that they're given. That
-  the game gives them the right ones is only tested.
+  the game gives them the right ones is only tested. So is that each shopper in turn is offered the
+  stalls as they should then stand, since the choice is proved for one shopper at a time.
 
 **Money and stock**
 - Every item delivered came from the wholesaler, and is never in two places. No seller hands over
@@ -61,7 +62,8 @@ The closing report reveals every formula, and traces each bubble through its loo
 **Commands**
 - A line that's refused changes nothing. A purchase is refused just when the robot, the stock or the
   cash isn't there, and otherwise you get the items at the listed or wholesale price.
-- A study costs its fee, and is then free for the rest of the evening.
+- A study costs its fee, and is then free for the rest of that evening alone. The fee pays for no
+  other study, and no command works one out until it's paid for.
 
 **What you're shown**
 - The board, the news and the studies read the same whatever the formulas and the robots' cash are,
@@ -70,15 +72,19 @@ The closing report reveals every formula, and traces each bubble through its loo
 - The two calls that reveal formulas are only made for the last reply, and nothing is played after.
 - Each row that's gathered for the board has a seller's price of today and of yesterday, and its own
   stock. Laying the rows out as text is only tested.
-- In each bubble's trail, every price was really listed, and was really copied from the next one, a
-  day earlier. It goes back to a price that wasn't copied, and its loop is a stretch of it that
-  begins and ends with the same seller. Putting that into words is only tested.
+- Every robot's price above 20 times wholesale is put in a bubble, and no other price is.
+- In each such price's trail, every price was really listed, and was really copied from the next
+  one, a day earlier. It goes back to a price that wasn't copied from the day before.
+- A bubble's start is the earliest that its trails go back to. Its loop is a stretch of one of them
+  that begins and ends with the same seller, and it has a loop if any of them does. Putting all that
+  into words is only tested.
 
 ## What's only tested
 - Whole seasons of random play, against a plain model of the rules that's compared on everyone's
   cash and stock and on each day's printed board. That covers the order of a day, the stars, that
   robots don't overstock, and which sales count as squeezes.
-- Which prices make up each bubble, with its peak and its end, and that the report leaves none out.
+- How inflated prices are divided into bubbles, each one's peak and end, and that the report prints
+  them all.
 - Reading commands, and the wording and figures of all that's printed.
 - That the prize can be won, and that it takes a pencil and $1,000,000. A scripted player that uses
   only what the board and the news show wins the first 400 seasons, and others picked at random.
