@@ -1,17 +1,7 @@
 # Notes
 
 ## Open questions about the spec
-- The spec doesn't say how a game ends or is won. Here a season lasts 30 days, the score is cash,
-  and the prize is to sell one pencil for $1,000,000 or more.
-- It doesn't say what a seller without stock does when every real item costs more than it charged.
-  Here it takes the loss, if it has the cash and the item costs no more than it asked yesterday.
-  Otherwise the order is canceled, and the shopper pays it nothing. The player is bound by this too.
-- It says that robots price from yesterday's listings, but the first day, -10, has no yesterday.
-  Here they open in turn, each pricing from those that opened before it that day, and the report
-  counts those prices as starts. Each could open at its reset price instead, but that changes the
-  seasons, and in some a loop opens out of step and crashes twice within a few days.
-- Should formulas be hidden from a player who runs a second copy? The welcome gives the season's
-  number, so `--seed` with that and `quit` reveals them. It could be kept for the report alone.
+None.
 
 ## Rules that must always hold
 1. After its first day, a robot's price comes from yesterday's listings and its own fixed formula,
@@ -25,7 +15,11 @@
 7. The million dollar pencil can be sold in every season.
 
 ## Other rules
-- Robots reprice for ten days before day 0 with no trading, so histories begin at day -10.
+- A season is 30 days, the score is cash, and the prize is one pencil sold for $1,000,000 or more.
+- The welcome gives the season's number, though a second copy with that `--seed` gives the formulas
+  away. A player who looks them up spoils only their own game.
+- Robots reprice for ten days before day 0 with no trading, so histories begin at day -10. On that
+  day they open in turn, each pricing from those before it, and the report counts those as starts.
 - A day goes: everyone posts, shoppers buy, robots restock from the wholesaler as far as their cash
   goes. So stock that you buy from a robot is missing for the whole of the next day.
 - Each good has 4 to 7 shoppers a day, with budgets of 2 to 16 times its wholesale cost. They depend
@@ -33,6 +27,8 @@
 - You have four stars, robots with stock three, and robots without five. Shoppers break a tie in
   price by stars, and in stars by price. A seller that needs a real item prefers a robot's to yours
   at the same price.
+- A seller without stock takes one loss a day on each good, up to its price of yesterday and its
+  cash. Otherwise the order is canceled, and the shopper pays it nothing. That binds you too.
 - A seller that has sold out stays listed, and is then a seller without stock. The shopper's money
   counts toward what it can pay.
 - A shopper whose order is canceled tries the next stall within budget.
