@@ -1,4 +1,5 @@
 import ./goods
+import ./money { Cash }
 
 test "a line that's refused is explained, and changes nothing" {
   (line, answer) = each(
@@ -68,4 +69,70 @@ test "a good that's typed in place of a robot isn't said not to be a good" {
   good = each(goods.Good.all)
   expect respond(edit game, "buy 1 from {each(good.name, good.plural)}").text
     == "That isn't a robot. Type look to see their names.\n"
+}
+
+// Plays a new game. Returns the last reply's lines about the player's canceled orders, and the
+// cash.
+fn cancellations_after(seed: Int, lines: [Str]) -> (List<Text>, Cash) {
+  var game = Game(seed), reply = ""
+  for line in lines { reply = respond(edit game, line).text }
+  told = reply.lines().filter(line => line.contains(": You ") and line.contains("cancel"))
+  (told.map(line => "{line}"), game.cash())
+}
+
+test "an item that costs more than I asked is blamed on my prices, whether or not I have cash" {
+  told: List<Text> = [
+    "pencil: You canceled 5 orders: Tally wanted $2.50, more than you asked today or yesterday.",
+  ]
+  expect cancellations_after(1, ["price pencil 1.00", "next"]) == (told, 20.00)
+  expect cancellations_after(1, ["buy 10 staplers", "price pencil 1.00", "next"]) == (told, 0)
+}
+
+test "yesterday's price allows one loss, and the orders after it are blamed on that" {
+  expect cancellations_after(1, ["price pencil 2.50", "next"]) == ([], 20.00)
+  (told, cash) = cancellations_after(1, ["price pencil 2.50", "next", "price pencil 1.00", "next"])
+  expect cash == 18.50
+    and told == [
+      "pencil: You canceled 6 orders: Tally wanted $2.50, and you had already taken today's loss.",
+    ]
+}
+
+test "my prices are blamed when yesterday's was a cent too low" {
+  (told, cash) = cancellations_after(1, ["price pencil 2.49", "next", "price pencil 1.00", "next"])
+  expect cash == 20.00
+    and told == [
+      "pencil: You canceled 7 orders: Tally wanted $2.50, more than you asked today or yesterday.",
+    ]
+}
+
+test "cash is blamed when I'm a cent short" {
+  (told, cash) = cancellations_after(1, [
+    "buy 37 pencils", "price ruler 100", "next", "price ruler 2.15", "next",
+  ])
+  expect cash == 1.50
+    and told == [
+      "ruler: You canceled 3 orders: Jotter wanted $3.66, and you didn't have the cash.",
+      "ruler: You canceled 1 order: Ream wanted $3.98, and you didn't have the cash.",
+    ]
+}
+
+test "cash isn't blamed when today's loss took the last of it" {
+  (told, cash) = cancellations_after(1, [
+    "buy 37 pencils", "price ruler 100", "next", "price ruler 2.16", "next",
+  ])
+  expect cash == 0
+    and told == [
+      "ruler: You canceled 2 orders: Jotter wanted $3.66, and you had already taken today's loss.",
+      "ruler: You canceled 1 order: Ream wanted $3.98, and you had already taken today's loss.",
+    ]
+}
+
+test "an item that costs more than I asked is blamed on my prices even after today's loss" {
+  (told, cash) =
+    cancellations_after(2, ["price notebook 4.80", "next", "price notebook 1.00", "next"])
+  expect cash == 16.44
+    and told == [
+      "notebook: You canceled 3 orders: Tally wanted $4.68, and you had already taken today's loss.",
+      "notebook: You canceled 2 orders: Gumdrop wanted $5.03, more than you asked today or yesterday.",
+    ]
 }
