@@ -17,6 +17,9 @@ data Offer { seller: Seller, stars: Int, price: Int, yesterday: Int?, took_a_los
 
 data Aisle { good: Good, robots: List<Robot>, offers: List<Offer> = [], asking: Int? = none }
 
+// One of the player's canceled orders, and its reason as the news should word it.
+data Excuse { day: Int, good: Good, reason: Text }
+
 type Model {
   seed: Int,
   day: Int = 0,
@@ -25,6 +28,7 @@ type Model {
   stock: List<List<Int>> = List.filled(Seller.all.size, List.filled(Good.all.size, 0)),
   studied: List<Topic> = [],
   squeezes: List<Squeeze> = [],
+  excuses: List<Excuse> = [],
 }
 
 fn Model.new(seed: Int) -> Model {
@@ -147,7 +151,11 @@ fn Model.play_day(edit self) {
       }
 
       for offer in choices {
-        if offer.price <= shopper.budget.units and @deliver(edit aisle, offer) { break }
+        if offer.price > shopper.budget.units { continue }
+        if @deliver(edit aisle, offer) { break }
+        if offer.seller == :you {
+          @excuses.push(Excuse { day: @day, good, reason: @true_reason(aisle, offer) })
+        }
       }
     }
 
@@ -156,13 +164,17 @@ fn Model.play_day(edit self) {
   }
 }
 
+// The player is last among the offers, so loses a tie.
+fn Model.real_item(self, aisle: Aisle) -> Offer? {
+  stocked = aisle.offers.filter(offer => @has(offer.seller, aisle.good) > 0)
+  stocked.sorted_by(offer => offer.price).first()
+}
+
 // Returns false if the order is canceled.
 fn Model.deliver(edit self, edit aisle: Aisle, offer: Offer) -> Bool {
   (good, seller) = (aisle.good, offer.seller)
   if @has(seller, good) == 0 {
-    // The player is last among the offers, so loses a tie.
-    stocked = aisle.offers.filter(other => @has(other.seller, good) > 0)
-    real = stocked.sorted_by(other => other.price).first() else return false
+    real = @real_item(aisle) else return false
     if real.price > offer.price {
       if offer.took_a_loss or real.price > (offer.yesterday else 0) { return false }
       if real.price - offer.price > @cash[Int(seller)] { return false }
@@ -182,6 +194,36 @@ fn Model.deliver(edit self, edit aisle: Aisle, offer: Offer) -> Bool {
 
   @add(seller, offer.price, good, -1)
   true
+}
+
+// The first reason that's true of the player's order, which has just been canceled.
+fn Model.true_reason(self, aisle: Aisle, offer: Offer) -> Text {
+  real = @real_item(aisle) else return "nobody had a real one"
+  wanted = "{real.seller.title} wanted {dollars(Usd.units(real.price))}"
+  if real.price > offer.price and real.price > (offer.yesterday else 0) {
+    return "{wanted}, more than you asked today or yesterday"
+  }
+
+  if offer.took_a_loss { return "{wanted}, and you had already taken today's loss" }
+
+  // Cash may only be blamed if the same order goes through with more of it.
+  var richer = copy self, same_aisle = copy aisle
+  richer.cash[Int(Seller.you)] += real.price
+  expect richer.deliver(edit same_aisle, offer)
+  "{wanted}, and you didn't have the cash"
+}
+
+// What today's news should say of the player's canceled orders.
+fn Model.cancellations(self) -> List<Text> {
+  today = @excuses.filter(excuse => excuse.day == @day)
+  var lines = List<Text>()
+  for excuse in today {
+    count = today.count(other => other == excuse)
+    orders = if count == 1 { "1 order" } else { "{count} orders" }
+    lines.push_unique("{excuse.good.name}: You canceled {orders}: {excuse.reason}.")
+  }
+
+  lines
 }
 
 // The board's rows, with one space between words.
@@ -214,8 +256,14 @@ fn printed_board(reply: Str) -> List<Text> {
   rest.cut_text("Your stall:").0.lines().map(single_spaced)
 }
 
-// Returns the game as it ended.
-fn play_both(seed: Int) -> Game {
+fn printed_cancellations(reply: Str) -> List<Text> {
+  reply.lines()
+    .filter(line => line.contains(": You ") and line.contains("cancel"))
+    .map(line => copy line)
+}
+
+// Returns the model as it ended.
+fn play_both(seed: Int) -> Model {
   var game = Game(seed), model = Model(seed), rng = random.new(seed)
   expect printed_board(session.welcome(game)) == model.board()
   while not game.is_over() {
@@ -228,6 +276,7 @@ fn play_both(seed: Int) -> Game {
       if command is :next {
         cash = dollars(Usd.units(model.cash[Int(Seller.you)]))
         expect printed_board(reply.text) == model.board()
+        expect printed_cancellations(reply.text) == model.cancellations()
         expect reply.text.contains("Evening of day {model.day} of 30. You have {cash}.\n")
         expect reply.is_last == (model.day == 30)
       }
@@ -235,13 +284,16 @@ fn play_both(seed: Int) -> Game {
   }
 
   expect game.squeezes == model.squeezes
-  game
+  model
 }
 
-test "the first 40 seasons go as the model says, and have squeezes in them" {
-  var squeezes = 0
-  for seed in 0..40 { squeezes += play_both(seed).squeezes.size }
-  expect squeezes >= 20
+test "the first 40 seasons go as the model says, and have squeezes and every excuse in them" {
+  models = List.filled_by(40, seed => play_both(seed))
+  expect models.sum(model => model.squeezes.size) >= 20
+  excuses = models.flat_map(model => model.excuses)
+  for ending in ["a real one", "or yesterday", "today's loss", "the cash"] {
+    expect excuses.count(excuse => excuse.reason.ends_with(ending)) >= 20
+  }
 }
 
 test "any other season goes as the model says" (seed: Int) { _ = play_both(seed) }
