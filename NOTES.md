@@ -13,6 +13,9 @@ None.
 6. The formulas stay hidden until the closing report, and the loops that it shows really happened.
    It shows one for every bubble that had one.
 7. The million dollar pencil can be sold in every season.
+8. Each order of mine that's canceled is counted in the news once, under a reason that was true at
+   that moment.
+9. I'm told that I didn't have the cash only when more cash would have filled the order.
 
 ## Other rules
 - A season is 30 days, the score is cash, and the prize is one pencil sold for $1,000,000 or more.
@@ -32,6 +35,12 @@ None.
 - A seller that has sold out stays listed, and is then a seller without stock. The shopper's money
   counts toward what it can pay.
 - A shopper whose order is canceled tries the next stall within budget.
+- Each of your canceled orders gets the first of these reasons that was true: nobody had stock, the
+  item cost more than you asked today or yesterday, you had already taken that good's loss for the
+  day, or you lacked the cash. The last three name the seller and price of the item.
+- A good's orders with the same reason, seller and price share a line, and the lines are in the order
+  in which each first happened. Each order is judged alone, so several can be short of cash on one
+  day, though the rule on losses would have let you fill just one.
 - The only limit on your price is what can be counted, $92,233,720,368,547,758.07.
 - A price or a count may have commas, but only between thousands.
 - The board says CRASH when a price is a quarter of yesterday's or less.

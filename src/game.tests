@@ -182,3 +182,16 @@ test "the prize is announced on any day, and more play is offered just when ther
   expect reply.text.cut_text("Closing report").0.contains("YOU SOLD THE MILLION DOLLAR PENCIL")
   expect reply.text.contains("Play on") == not reply.is_last
 }
+
+test "once the last real item is gone, that's the reason for each canceled order" {
+  // Tally doesn't list rulers, so this leaves just one on the board.
+  var game = Game(1)
+  game.ledger.trade(:tally, :ream, :ruler, 12, 0.01)
+  game.ledger.trade(:tally, :jotter, :ruler, 2, 0.01)
+  game.set_price(:ruler, 1.00)
+
+  // The first of the seven shoppers gets it, and the rest all try the player's stall.
+  lines = session.respond(edit game, "next").text.lines().map(line => copy line)
+  expect lines.filter(line => line.starts_with("ruler: You"))
+    == ["ruler: You canceled 6 orders: nobody had a real one."]
+}

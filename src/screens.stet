@@ -7,7 +7,7 @@ import ./market { Market, price_of }
 import ./money { Cash, Price, dollars }
 import ./pricing { Listing }
 import ./sellers { Seller }
-import ./trading { Sale, Visit }
+import ./trading { Canceled, Reason, Sale, Visit }
 
 // All that the board says of one listing. `stock` is what its seller has now.
 data Row { good: Good, listing: Listing, stars: Int, yesterday: Price?, stock: Size }
@@ -165,22 +165,38 @@ fn sale_story(good: Good, sale: Sale, count: Int) -> Text? {
 // the player's own canceled orders.
 fn cancellation_stories(visits: [Visit]) -> List<Text> {
   var lines = List<Text>()
-  for visit in visits {
-    for order in visit.canceled {
-      took_a_loss = visits.any(
-        each => each.sale is some(sale) and sale.seller == order.seller and sale.is_at_a_loss()
+  for order, count in count_alike(visits.flat_map(visit => visit.canceled)) {
+    took_a_loss = visits.any(
+      each => each.sale is some(sale) and sale.seller == order.seller and sale.is_at_a_loss()
+    )
+    if order.seller == :you {
+      lines.push("You canceled {count.with_noun("order", "orders")}: {explain(order.reason)}.")
+    } else if order.reason is :declined(real, _) and real.seller == :you and not took_a_loss {
+      lines.push_unique(
+        "{order.seller.title} canceled orders rather than pay you {dollars(real.price)}."
       )
-      if order.seller == :you {
-        lines.push_unique("You had to cancel orders, with no real item at a price you could pay.")
-      } else if order.cheapest_real is some(real) and real.seller == :you and not took_a_loss {
-        lines.push_unique(
-          "{order.seller.title} canceled orders rather than pay you {dollars(real.price)}."
-        )
-      }
     }
   }
 
   lines
+}
+
+// The keys are in the order in which each first happened.
+fn count_alike(orders: [Canceled]) -> Map<Canceled, Int> {
+  var counts = Map<Canceled, Int>()
+  for order in orders { counts.increment(order) }
+  counts
+}
+
+fn explain(reason: Reason) -> Text {
+  :declined(real, obstacle) = reason else return "nobody had a real one"
+  why = match obstacle {
+    :over_limit => "more than you asked today or yesterday"
+    :second_loss => "and you had already taken today's loss"
+    :short_of_cash => "and you didn't have the cash"
+  }
+
+  "{real.seller.title} wanted {dollars(real.price)}, {why}"
 }
 
 fn walkout_story(visits: [Visit]) -> List<Text> {

@@ -1,5 +1,5 @@
 import ./pricing { Listing }
-import ./trading { Canceled, Shopper }
+import ./trading { Shopper }
 
 fn visit(sale: Sale?, budget: Price = 5.00, take canceled: List<Canceled> = []) -> Visit {
   Visit { shopper: Shopper { budget }, canceled, sale }
@@ -19,7 +19,7 @@ test "the player's sales and the shoppers who left are news, and a robot's sales
 test "a squeeze is announced, and so is one that asked too much" {
   real = Listing { seller: :you, price: 90.00 }
   squeeze = visit(Sale { seller: :nib, price: 3.00, sourced: real })
-  refused = visit(none, canceled: [Canceled { seller: :nib, cheapest_real: real }])
+  refused = visit(none, canceled: [Canceled { seller: :nib, reason: :declined(real, :over_limit) }])
   expect stories(:ruler, [squeeze, refused]) == [
     "SQUEEZE! Nib sold 1 ruler at $3.00, had none, and paid you $90.00 for it!",
     "1 shopper left with $5.00 unspent.",
@@ -52,11 +52,38 @@ test "the player hears of each real item that it bought or supplied, and of its 
   // A robot's everyday resale isn't news, and nor is an order that it cancels over a robot's price.
   resale = Sale { seller: :ream, price: 3.00, sourced: nibs }
   orders = [
-    Canceled { seller: :you, cheapest_real: none },
-    Canceled { seller: :acme, cheapest_real: nibs },
+    Canceled { seller: :you, reason: :nobody_had_one },
+    Canceled { seller: :acme, reason: :declined(nibs, :over_limit) },
   ]
   expect stories(:ruler, [visit(resale, canceled: orders), visit(resale, canceled: orders)])
-    == ["You had to cancel orders, with no real item at a price you could pay."]
+    == ["You canceled 2 orders: nobody had a real one."]
+}
+
+test "the player's canceled orders are counted in order, between the sales and the walkouts" {
+  (nibs, reams) = (Listing { seller: :nib, price: 2.00 }, Listing { seller: :ream, price: 2.00 })
+  reasons: List<Reason> = [
+    :declined(reams, :short_of_cash),
+    :declined(nibs, :short_of_cash),
+    :declined(reams, :short_of_cash),
+    :declined(reams, :second_loss),
+    :nobody_had_one,
+  ]
+  canceled = reasons.map(reason => visit(none, canceled: [Canceled { seller: :you, reason }]))
+  expect stories(:ruler, canceled + [visit(Sale { seller: :you, price: 1.00 })]) == [
+    "You sold 1 ruler at $1.00.",
+    "You canceled 2 orders: Ream wanted $2.00, and you didn't have the cash.",
+    "You canceled 1 order: Nib wanted $2.00, and you didn't have the cash.",
+    "You canceled 1 order: Ream wanted $2.00, and you had already taken today's loss.",
+    "You canceled 1 order: nobody had a real one.",
+    "5 shoppers left with $5.00 unspent.",
+  ]
+}
+
+test "the news of a robot's canceled orders is the same whatever stopped it" {
+  reason = Reason.declined(Listing { seller: :you, price: 90.00 }, each(trading.Obstacle.all))
+  refused = visit(none, canceled: [Canceled { seller: :nib, reason }])
+  expect cancellation_stories([refused, refused])
+    == ["Nib canceled orders rather than pay you $90.00."]
 }
 
 test "the news has each good's stories under the day" {

@@ -287,11 +287,13 @@ fn play_both(seed: Int) -> Model {
   model
 }
 
-test "the first 40 seasons go as the model says, and have squeezes and every excuse in them" {
+test "the first 40 seasons go as the model says, and have squeezes and canceled orders in them" {
   models = List.filled_by(40, seed => play_both(seed))
   expect models.sum(model => model.squeezes.size) >= 20
+
+  // Robots restock more than a day's shoppers can buy, so game.tests empties a market by hand.
   excuses = models.flat_map(model => model.excuses)
-  for ending in ["a real one", "or yesterday", "today's loss", "the cash"] {
+  for ending in ["or yesterday", "today's loss", "the cash"] {
     expect excuses.count(excuse => excuse.reason.ends_with(ending)) >= 20
   }
 }

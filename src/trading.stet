@@ -1,12 +1,13 @@
 // A day's shopping for one good: who buys from whom, and how sellers without stock deliver.
 import ./goods { Good }
 import ./ledger { Ledger, gained }
-import ./money { Price }
+import ./money { Cash, Price }
 import ./pricing { Listing }
 import ./sellers { Seller }
 
-// `limit` is the most that the seller will pay for a real item when it has none.
-pub data Stall { seller: Seller, stars: Int, price: Price, limit: Price }
+// `limit` is the most that the seller will pay for a real item when it has none. Once it has taken
+// the day's loss, it won't pay more than `price` either.
+pub data Stall { seller: Seller, stars: Int, price: Price, limit: Price, took_a_loss: Bool = false }
 
 // A picky shopper wants the most stars, and any other the lowest price. Each wants one item.
 pub data Shopper { budget: Price, is_picky: Bool = false }
@@ -14,8 +15,14 @@ pub data Shopper { budget: Price, is_picky: Bool = false }
 // `sourced` is the real listing that a seller without stock bought from.
 pub data Sale { seller: Seller, price: Price, sourced: Listing? = none }
 
-// An order that a seller without stock couldn't fill, and the cheapest real item at the time.
-pub data Canceled { seller: Seller, cheapest_real: Listing? }
+// What stops a seller from buying a real item. If several do, the first of these is given.
+pub type Obstacle = over_limit | second_loss | short_of_cash
+
+// `real` is the cheapest real item at the time.
+pub type Reason = nobody_had_one | declined(real: Listing, Obstacle)
+
+// An order that a seller without stock couldn't fill.
+pub data Canceled { seller: Seller, reason: Reason }
 
 pub data Visit { shopper: Shopper, canceled: List<Canceled>, sale: Sale? }
 
@@ -25,6 +32,7 @@ pub fn Stall.new(listing: Listing, stars: Int, yesterday: Price?) -> Stall {
   claim result.seller == listing.seller and result.price == listing.price and result.stars == stars
   claim result.limit
     == if yesterday is some(was) and was > listing.price { was } else { listing.price }
+  claim not result.took_a_loss
 
   limit = max(listing.price, yesterday else listing.price)
   Stall { seller: listing.seller, stars, price: listing.price, limit }
@@ -75,13 +83,13 @@ pub fn open_for_the_day(
   var visits = List<Visit>()
   for shopper in shoppers {
     invariant stalls.size == (old stalls).size and every at, stall in stalls {
-      stall == (old stalls)[at] or stall == Stall { ..(old stalls)[at], limit: stall.price }
+      stall == (old stalls)[at] or stall == Stall { ..(old stalls)[at], took_a_loss: true }
     }
 
     invariant every seller: Seller {
       losses(visits, seller) == 0
         or (losses(visits, seller) == 1
-          and every stall in stalls { stall.seller != seller or stall.limit == stall.price })
+          and every stall in stalls { stall.seller != seller or stall.took_a_loss })
     }
 
     visit = serve(edit ledger, good, stalls, shopper)
@@ -89,7 +97,7 @@ pub fn open_for_the_day(
     // A seller takes at most one loss on a good each day.
     if visit.sale is some(sale) and sale.is_at_a_loss() {
       for edit stall in stalls {
-        if stall.seller == sale.seller { stall.limit = stall.price }
+        if stall.seller == sale.seller { stall.took_a_loss = true }
       }
     }
 
@@ -152,7 +160,9 @@ spec fn Shopper.prefers(self, one: Stall, other: Stall) -> Bool {
 }
 
 spec fn can_pay(ledger: Ledger, stall: Stall, cost: Price) -> Bool {
-  cost <= stall.limit and cost.units <= ledger.cash(stall.seller).units + stall.price.units
+  cost <= stall.limit
+    and (cost <= stall.price or not stall.took_a_loss)
+    and cost.units <= ledger.cash(stall.seller).units + stall.price.units
 }
 
 spec fn can_deliver(ledger: Ledger, good: Good, stalls: [Stall], stall: Stall) -> Bool {
@@ -223,8 +233,8 @@ fn serve(edit ledger: Ledger, good: Good, stalls: [Stall], shopper: Shopper) -> 
     var sourced: Listing? = none
     if ledger.stock(stall.seller, good) == 0 {
       sourced = cheapest_real(ledger, good, stalls)
-      if not (sourced is some(real) and stall.will_pay(real.price, ledger)) {
-        canceled.push(Canceled { seller: stall.seller, cheapest_real: sourced })
+      if stall.reason_to_cancel(sourced, ledger.cash(stall.seller)) is some(reason) {
+        canceled.push(Canceled { seller: stall.seller, reason })
         continue
       }
     }
@@ -256,6 +266,12 @@ fn cheapest_real(ledger: Ledger, good: Good, stalls: [Stall]) -> Listing? {
   Listing { seller: cheapest.seller, price: cheapest.price }
 }
 
-fn Stall.will_pay(self, cost: Price, ledger: Ledger) -> Bool {
-  cost <= @limit and cost - @price <= ledger.cash(@seller)
+// Returns none if the seller will buy the cheapest real item, and so fill the order.
+fn Stall.reason_to_cancel(self, cheapest: Listing?, cash: Cash) -> Reason? {
+  real = cheapest else return :nobody_had_one
+  if real.price > @limit { return :declined(real, :over_limit) }
+  if real.price > @price and @took_a_loss { return :declined(real, :second_loss) }
+  if real.price - @price > cash { return :declined(real, :short_of_cash) }
+
+  none
 }
