@@ -26,7 +26,8 @@ Each evening you see the day's listings, and type commands, one to a line.
 Each shopper wants one item within budget, either the cheapest or the best rated. Anyone may list
 without stock, and then has to buy the cheapest real item on the board to deliver. Once a day for
 each good, such a seller will do that at a loss, paying up to what it asked *yesterday*. So think
-about where you want to be on the day that it crashes.
+about where you want to be on the day that it crashes. An order that can't be filled is canceled,
+and the news counts yours and says why.
 
 The closing report reveals every formula, and traces each bubble through its loop to its start.
 
@@ -45,6 +46,9 @@ The closing report reveals every formula, and traces each bubble through its loo
 - A seller without stock buys the cheapest real item, at its listed price, and a robot's before
   yours if they tie. It takes one loss a day on a good at most, and never pays more than the higher
   of its prices for today and yesterday.
+- An order is only canceled at a stall that can't deliver. Each better stall that a shopper passed
+  over is recorded as one canceled order, with the first reason that was true at that moment and the
+  real item that it would have had to buy. Cash is only blamed if more would have filled the order.
 - These rules are proved for the stars, shoppers and prices of yesterday that they're given. That
   the game gives them the right ones is only tested. So is that each shopper in turn is offered the
   stalls as they should then stand, since the choice is proved for one shopper at a time.
@@ -67,11 +71,13 @@ The closing report reveals every formula, and traces each bubble through its loo
 
 **What you're shown**
 - The board, the news and the studies read the same whatever the formulas and the robots' cash are,
-  given the same prices, stars, stock and sales. Other replies, such as help and receipts, are only
-  tested for that.
+  given the same prices, stars, stock, sales and canceled orders. Other replies, such as help and
+  receipts, are only tested for that.
 - The two calls that reveal formulas are only made for the last reply, and nothing is played after.
 - Each row that's gathered for the board has a seller's price of today and of yesterday, and its own
   stock. Laying the rows out as text is only tested.
+- Canceled orders with the same reason, seller and price are counted together, each just once.
+  Gathering the day's orders, and wording and ordering their lines, is only tested.
 - Every robot's price above 20 times wholesale is put in a bubble, and no other price is.
 - In each such price's trail, every price was really listed, and was really copied from the next
   one, a day earlier. It goes back to a price that wasn't copied from the day before.
@@ -81,8 +87,8 @@ The closing report reveals every formula, and traces each bubble through its loo
 
 ## What's only tested
 - Whole seasons of random play, against a plain model of the rules that's compared on everyone's
-  cash and stock and on each day's printed board. That covers the order of a day, the stars, that
-  robots don't overstock, and which sales count as squeezes.
+  cash and stock, each day's printed board and the news of your canceled orders. That covers the
+  order of a day, the stars, that robots don't overstock, and which sales count as squeezes.
 - How inflated prices are divided into bubbles, each one's peak and end, and that the report prints
   them all.
 - Reading commands, and the wording and figures of all that's printed.

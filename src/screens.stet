@@ -183,6 +183,9 @@ fn cancellation_stories(visits: [Visit]) -> List<Text> {
 
 // The keys are in the order in which each first happened.
 fn count_alike(orders: [Canceled]) -> Map<Canceled, Int> {
+  claim every order in orders { result.has(order) }
+  claim every order, count in result { count == orders.count(each => each == order) and count > 0 }
+
   var counts = Map<Canceled, Int>()
   for order in orders { counts.increment(order) }
   counts

@@ -45,6 +45,7 @@ pub fn open_for_the_day(
   take stalls: List<Stall>,
   shoppers: [Shopper],
 ) -> List<Visit> {
+  proved require every stall in stalls { not stall.took_a_loss }
   claim result.size == shoppers.size
   claim every at, visit in result { paid_cents(visit) <= shoppers[at].budget.units }
   claim ledger.paid_by_shoppers.units == old ledger.paid_by_shoppers.units + result.sum(paid_cents)
@@ -80,6 +81,11 @@ pub fn open_for_the_day(
     }
   }
 
+  // A canceled order's reason is true of the losses and the cash that the earlier visits left.
+  claim every at, visit in result {
+    every order in visit.canceled { fits_the_day(order, old ledger, old stalls, result[..at]) }
+  }
+
   var visits = List<Visit>()
   for shopper in shoppers {
     invariant stalls.size == (old stalls).size and every at, stall in stalls {
@@ -90,6 +96,10 @@ pub fn open_for_the_day(
       losses(visits, seller) == 0
         or (losses(visits, seller) == 1
           and every stall in stalls { stall.seller != seller or stall.took_a_loss })
+    }
+
+    invariant every stall in stalls {
+      if stall.took_a_loss { losses(visits, stall.seller) == 1 }
     }
 
     visit = serve(edit ledger, good, stalls, shopper)
@@ -116,6 +126,30 @@ spec fn losses(visits: [Visit], seller: Seller) -> Int {
 spec fn is_loss_for(visit: Visit, seller: Seller) -> Bool {
   sale = visit.sale else return false
   sale.seller == seller and sale.sourced is some(real) and real.price > sale.price
+}
+
+spec fn fits_the_day(order: Canceled, opening: Ledger, stalls: [Stall], earlier: [Visit]) -> Bool {
+  :declined(real, obstacle) = order.reason else return true
+  cash = opening.cash(order.seller).units + earlier.sum(visit => takings(visit, order.seller))
+  any stall in stalls {
+    stall.seller == order.seller
+      and is_first_obstacle(obstacle, stall, real.price, losses(earlier, order.seller) > 0, cash)
+  }
+}
+
+spec fn is_first_obstacle(
+  obstacle: Obstacle,
+  stall: Stall,
+  cost: Price,
+  took_a_loss: Bool,
+  cash: Int,
+) -> Bool {
+  match obstacle {
+    :over_limit => cost > stall.limit
+    :second_loss => stall.price < cost <= stall.limit and took_a_loss
+    :short_of_cash =>
+      cost <= stall.limit and not took_a_loss and cost.units > cash + stall.price.units
+  }
 }
 
 spec fn is_listed(stalls: [Stall], seller: Seller, price: Price) -> Bool {
@@ -183,6 +217,39 @@ spec fn is_best_source(ledger: Ledger, good: Good, stalls: [Stall], real: Listin
     }
 }
 
+spec fn has_order(canceled: [Canceled], stall: Stall) -> Bool {
+  any order in canceled { order.seller == stall.seller }
+}
+
+spec fn is_true_reason(
+  reason: Reason,
+  ledger: Ledger,
+  good: Good,
+  stalls: [Stall],
+  stall: Stall,
+) -> Bool {
+  match reason {
+    :nobody_had_one => every other in stalls { ledger.stock(other.seller, good) == 0 }
+    :declined(real, obstacle) => is_best_source(ledger, good, stalls, real)
+      and is_first_obstacle(
+        obstacle,
+        stall,
+        real.price,
+        stall.took_a_loss,
+        ledger.cash(stall.seller).units,
+      )
+  }
+}
+
+// The stall can deliver if its seller has this much cash, and the real item is still there.
+spec fn cash_would_do(good: Good, stalls: [Stall], stall: Stall, real: Listing) -> Bool {
+  every richer: Ledger {
+    if richer.cash(stall.seller) >= real.price and richer.stock(real.seller, good) > 0 {
+      can_deliver(richer, good, stalls, stall)
+    }
+  }
+}
+
 // The shopper tries each stall within budget, best first, until one delivers.
 fn serve(edit ledger: Ledger, good: Good, stalls: [Stall], shopper: Shopper) -> Visit {
   claim paid_cents(result) <= shopper.budget.units
@@ -198,10 +265,12 @@ fn serve(edit ledger: Ledger, good: Good, stalls: [Stall], shopper: Shopper) -> 
   }
 
   // The shopper buys at the best stall that's within budget and can deliver, if there's any.
+  // Each better one has its canceled order recorded.
   claim result.shopper == shopper
   claim match result.sale {
     none => every stall in stalls {
-      stall.price > shopper.budget or not can_deliver(old ledger, good, stalls, stall)
+      stall.price > shopper.budget
+        or (not can_deliver(old ledger, good, stalls, stall) and has_order(result.canceled, stall))
     }
     some(sale) => any chosen in stalls {
       chosen.seller == sale.seller
@@ -209,7 +278,7 @@ fn serve(edit ledger: Ledger, good: Good, stalls: [Stall], shopper: Shopper) -> 
         and (if sale.sourced is some(real) { can_pay(old ledger, chosen, real.price) })
         and every other in stalls {
           if other.price <= shopper.budget and shopper.prefers(other, chosen) {
-            not can_deliver(old ledger, good, stalls, other)
+            not can_deliver(old ledger, good, stalls, other) and has_order(result.canceled, other)
           }
         }
     }
@@ -226,8 +295,34 @@ fn serve(edit ledger: Ledger, good: Good, stalls: [Stall], shopper: Shopper) -> 
     gained(old ledger, ledger, seller, takings(result, seller), good, -items_taken(result, seller))
   }
 
+  // An order is only canceled at a stall that can't deliver, and has the first reason that's true.
+  // Cash is only blamed if more of it would have filled the order.
+  claim every order in result.canceled {
+    any stall in stalls {
+      stall.seller == order.seller
+        and stall.price <= shopper.budget
+        and not can_deliver(old ledger, good, stalls, stall)
+        and is_true_reason(order.reason, old ledger, good, stalls, stall)
+        and if order.reason is :declined(real, :short_of_cash) {
+          cash_would_do(good, stalls, stall, real)
+        }
+    }
+  }
+
+  // No stall's order is recorded twice.
+  claim every seller: Seller {
+    result.canceled.count(order => order.seller == seller)
+      <= stalls.count(stall => stall.seller == seller)
+  }
+
   var canceled = List<Canceled>()
-  for stall in stalls.sorted_by(stall => shopper.rank(stall)) {
+  ranked = stalls.sorted_by(stall => shopper.rank(stall))
+  for at, stall in ranked {
+    invariant every seller: Seller {
+      canceled.count(order => order.seller == seller)
+        <= ranked[..at].count(each => each.seller == seller)
+    }
+
     if stall.price > shopper.budget { continue }
 
     var sourced: Listing? = none
