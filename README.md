@@ -46,9 +46,10 @@ The closing report reveals every formula, and traces each bubble through its loo
 - A seller without stock buys the cheapest real item, at its listed price, and a robot's before
   yours if they tie. It takes one loss a day on a good at most, and never pays more than the higher
   of its prices for today and yesterday.
-- An order is only canceled at a stall that can't deliver. Each better stall that a shopper passed
-  over is recorded as one canceled order, with the first reason that was true at that moment and the
-  real item that it would have had to buy. Cash is only blamed if more would have filled the order.
+- An order is only canceled at a stall that can't deliver. Each stall within budget that a shopper
+  would rather have bought from is recorded as one canceled order, with the first reason that was
+  true at that moment and the real item that it would have had to buy. Cash is only blamed if more
+  would have filled the order. That none is recorded at a stall the shopper never tried is only tested.
 - These rules are proved for the stars, shoppers and prices of yesterday that they're given. That
   the game gives them the right ones is only tested. So is that each shopper in turn is offered the
   stalls as they should then stand, since the choice is proved for one shopper at a time.
