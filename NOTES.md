@@ -16,6 +16,10 @@ None.
 8. Each order of mine that's canceled is counted in the news once, under a reason that was true at
    that moment.
 9. I'm told that I didn't have the cash only when more cash would have filled the order.
+10. My rule's price comes from yesterday's listings alone, and is always within its min and max.
+11. Every price, sale and cent comes out as if I had typed each purchase, price and `next` by hand.
+12. A loop that the report shows through me really happened, even if I've changed or dropped the
+    rule since.
 
 ## Other rules
 - A season is 30 days, the score is cash, and the prize is one pencil sold for $1,000,000 or more.
@@ -23,8 +27,9 @@ None.
   away. A player who looks them up spoils only their own game.
 - Robots reprice for ten days before day 0 with no trading, so histories begin at day -10. On that
   day they open in turn, each pricing from those before it, and the report counts those as starts.
-- A day goes: everyone posts, shoppers buy, robots restock from the wholesaler as far as their cash
-  goes. So stock that you buy from a robot is missing for the whole of the next day.
+- A day goes: your standing orders are filled, everyone posts, shoppers buy, robots restock from the
+  wholesaler as far as their cash goes. So stock that you buy from a robot is missing for the whole
+  of the next day.
 - Each good has 4 to 7 shoppers a day, with budgets of 2 to 16 times its wholesale cost. They depend
   on the seed alone. The first always has at least 10 times, and wants the best rated stall.
 - You have four stars, robots with stock three, and robots without five. Shoppers break a tie in
@@ -42,10 +47,24 @@ None.
   in which each first happened. Each order is judged alone, so several can be short of cash on one
   day, though the rule on losses would have let you fill just one.
 - The only limit on your price is what can be counted, $92,233,720,368,547,758.07.
-- A price or a count may have commas, but only between thousands.
+- A price or a count may have commas, but only between thousands. A count has to fit in 64 bits.
+- Your rule follows the robots alone. Of robots that tie, it follows the one that opened first, as a
+  robot does. Its result is rounded to the nearest cent, half a cent up, and then compared with its
+  bounds. With no min it's held at $0.01, and with no max at the greatest price.
+- Standing orders are filled in the board's order, each as far as your cash goes, before any shopper
+  comes for any good. `unlist` leaves a standing order as it is.
+- A good's news begins with what you restocked, and then with how many more you couldn't afford.
+- `price` warns that you have none of a good, with a rule too, unless you keep that good.
+- `next 5` prints each day's news and the last day's board. It says `Stopped after 2 of 5 days.` only
+  if days were left of both the count and the season. A robot's loss or canceled order doesn't stop
+  it, and nor does falling short on a standing order.
+- The board gives tomorrow's price for a good with a rule, and a line for each good with a rule or a
+  standing order, with just the parts that you set.
 - The board says CRASH when a price is a quarter of yesterday's or less.
 - A bubble is all the robots' prices above 20 times wholesale that trace back to the same start.
   Starts on consecutive days count as one, but yours are kept apart from the robots'. The report gives
   the earliest, and the one that led to the peak if that's later. It shows the loop behind the
   highest price that has one.
+- A price that your rule worked out was copied, even one exactly on a bound, so trails and loops run
+  through you, and a loop may begin with you. One that you typed, or that was held, is a start.
 - The season goes on after the prize is won. Nothing is saved.
