@@ -20,6 +20,7 @@ Each evening you see the day's listings, and type commands, one to a line.
 | `study pencil` | Shows every price that the good has had, for $2 |
 | `study Tally` | Sets a robot's last ten prices against its rivals' of the day before, for $3 |
 | `next` | Opens for a day |
+| `next 5` | Opens for five days. Stops after one on which you take a loss, have an order canceled or first win the prize |
 | `look`, `help` | Show the board, and the rules |
 | `quit` | Closes early, as the end of the input does |
 

@@ -10,7 +10,7 @@ pub type Command =
   | price(Good, Price)
   | unlist(Good)
   | study(Topic)
-  | next
+  | next(days: Count)
   | look
   | help
   | quit
@@ -21,10 +21,12 @@ pub table Mistake | advice: Str {
   unknown_robot   | "That isn't a robot. Type look to see their names."
   unknown_name    | "That isn't a good or a robot. Type look to see their names."
   bad_count       | "The number to buy has to be a whole number, 1 or more."
+  bad_days        | "The number of days has to be a whole number, 1 or more."
   bad_price       | "A price is in dollars and whole cents, from 0.01 to 92,233,720,368,547,758.07."
   buy_usage       | "Try: buy 10 pencils, or buy 10 from ROBOT."
   price_usage     | "Try: price pencil 2.40, or unlist pencil."
   study_usage     | "Try: study pencil, or study ROBOT."
+  next_usage      | "Try: next, or next 5."
 }
 
 pub fn parse(line: Str) -> Command {
@@ -40,7 +42,9 @@ pub fn parse(line: Str) -> Command {
     ["price" | "unlist", ..] => fail Mistake.price_usage
     ["study", name] => :study(parse_topic(name))
     ["study", ..] => fail Mistake.study_usage
-    ["next" | "n"] => :next
+    ["next" | "n"] => :next(1)
+    ["next" | "n", days] => :next(read_count(days) else fail Mistake.bad_days)
+    ["next" | "n", ..] => fail Mistake.next_usage
     ["look" | "l"] => :look
     ["help" | "?"] => :help
     ["quit"] => :quit
@@ -61,7 +65,6 @@ fn parse_topic(word: Str) -> Topic {
   :robot(Seller.from_name(word) else fail Mistake.unknown_name)
 }
 
-fn parse_count(word: Str) -> Count {
-  number = plain_digits(word)?.to_int() else fail Mistake.bad_count
-  Count.of(number) else fail Mistake.bad_count
-}
+fn read_count(word: Str) -> Count? { Count.of(try plain_digits(word)?.to_int()) }
+
+fn parse_count(word: Str) -> Count { read_count(word) else fail Mistake.bad_count }

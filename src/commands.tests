@@ -3,7 +3,8 @@ test "each command is read, in any case and spacing" {
   expect parse("  Buy 3  from NIB ") == :buy_from(:nib, 3)
   expect parse("price eraser $1,000.50") == :price(:eraser, 1000.50)
   expect parse("unlist rulers") == :unlist(:ruler)
-  expect parse(each("next", "n")) == :next
+  expect parse(each("next", "n")) == :next(1)
+  expect parse(each("next 5", "N 5")) == :next(5)
   expect parse(each("look", "l")) == :look
   expect parse(each("help", "?")) == :help
   expect parse("study pencils") == :study(:good(:pencil))
@@ -19,10 +20,13 @@ test "any count can be typed as the game prints it, or without its commas" (coun
   typed = each(count.with_commas(), "{count}")
   expect parse("buy {typed} pencils") == :buy_wholesale(:pencil, count)
   expect parse("buy {typed} from nib") == :buy_from(:nib, count)
+  expect parse("next {typed}") == :next(count)
 }
 
 test "a mistake is named" {
-  expect parse(each("", "dance", "next please")) fails :unknown_command
+  expect parse(each("", "dance", "look please")) fails :unknown_command
+  expect parse(each("next please", "next 0", "n -1", "next 1.5", "next 1,5")) fails :bad_days
+  expect parse("next 5 days") fails :next_usage
   expect parse(each("buy", "buy pencil 10", "buy -1 pencils")) fails :buy_usage
   expect parse(
     each("buy 0 pencils", "buy 1.5 pencils", "buy -1 from nib", "buy 99999999999999999999 pencils")

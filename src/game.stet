@@ -110,6 +110,19 @@ pub fn Game.prize_sale(self) -> Squeeze? {
   @squeezes.first_where(squeeze => squeeze.good == :pencil and squeeze.price >= prize_price)
 }
 
+pub fn Game.won_today(self) -> Bool { @prize_sale()?.day == @day }
+
+// Whether a run of days stops after the one that has just been played.
+pub fn Game.needs_attention(self, tradings: [Trading]) -> Bool {
+  @won_today() or tradings.any(trading => trading.visits.any(is_setback))
+}
+
+// The player took a loss to fill the order, or had it canceled.
+fn is_setback(visit: Visit) -> Bool {
+  (visit.sale is some(sale) and sale.seller == :you and sale.is_at_a_loss())
+    or visit.canceled.any(order => order.seller == :you)
+}
+
 // The one good that a robot sells.
 pub fn Game.good_of(self, robot: Seller) -> Good {
   claim fails == every market in @markets { not has_shop(market, robot) }

@@ -12,7 +12,14 @@ import ./sellers { Seller }
 pub fn evening(edit rng: Rng, game: Game) -> List<Command> {
   var commands = List<Command>()
   for _ in 0..rng.below(6) { commands.push(any_command(edit rng, game)) }
-  commands + [Command.next]
+  commands + [Command.next(1)]
+}
+
+// The same for a player who also lets the stall run itself.
+pub fn automated_evening(edit rng: Rng, game: Game) -> List<Command> {
+  var commands = List<Command>()
+  for _ in 0..rng.below(4) { commands.push(any_command(edit rng, game)) }
+  commands + [Command.next(rng.between(1, 6))]
 }
 
 fn any_command(edit rng: Rng, game: Game) -> Command {
@@ -45,7 +52,8 @@ pub fn typed(command: Command) -> Text {
     :unlist(good) => "unlist {good.name}"
     :study(:good(good)) => "study {good.name}"
     :study(:robot(robot)) => "study {robot.title}"
-    :next => "next"
+    :next(1) => "next"
+    :next(days) => "next {days}"
     :look => "look"
     :help => "help"
     :quit => "quit"

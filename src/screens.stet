@@ -119,7 +119,7 @@ pub fn news(game: Game, tradings: [Trading]) -> Text {
     for line in stories(trading.good, trading.visits) { text.add("{trading.good.name}: {line}\n") }
   }
 
-  if game.prize_sale() is some(sale) and sale.day == game.day {
+  if game.won_today() {
     text.add("\n{prize_pencil}\n")
     if not game.is_over() {
       text.add("Play on for a bigger fortune, or quit to read the report.\n")

@@ -1,6 +1,6 @@
 // Plays whole seasons against a plain model of SPEC.md and NOTES.md. The model takes the robots and
 // the shoppers that were dealt, and shares no other code with the game. Keep it that way.
-import random
+import random { Rng }
 import ./cast
 import ./commands { Command }
 import ./game { Game, Squeeze, Topic }
@@ -29,6 +29,7 @@ type Model {
   studied: List<Topic> = [],
   squeezes: List<Squeeze> = [],
   excuses: List<Excuse> = [],
+  alarms: List<Int> = [],  // The days after which a run of days has to stop.
 }
 
 fn Model.new(seed: Int) -> Model {
@@ -127,7 +128,10 @@ fn Model.obey(edit self, command: Command) {
         @studied.push(topic)
       }
     }
-    :next => @play_day()
+    :next(days) => for _ in 0..days {
+      @play_day()
+      if @day == 30 or @alarms.has(@day) { break }
+    }
     :look | :help | :quit => {}
   }
 }
@@ -155,6 +159,7 @@ fn Model.play_day(edit self) {
         if @deliver(edit aisle, offer) { break }
         if offer.seller == :you {
           @excuses.push(Excuse { day: @day, good, reason: @true_reason(aisle, offer) })
+          @alarms.push(@day)
         }
       }
     }
@@ -183,7 +188,11 @@ fn Model.deliver(edit self, edit aisle: Aisle, offer: Offer) -> Bool {
         if other.seller == seller { other.took_a_loss = true }
       }
 
+      if seller == :you { @alarms.push(@day) }
       if real.seller == :you {
+        wins = good == :pencil and real.price >= 100_000_000
+        had_won = @squeezes.any(won => won.good == :pencil and won.price >= 1_000_000)
+        if wins and not had_won { @alarms.push(@day) }
         @squeezes.push(Squeeze { day: @day, good, robot: seller, price: Price.units(real.price) })
       }
     }
@@ -213,9 +222,9 @@ fn Model.true_reason(self, aisle: Aisle, offer: Offer) -> Text {
   "{wanted}, and you didn't have the cash"
 }
 
-// What today's news should say of the player's canceled orders.
-fn Model.cancellations(self) -> List<Text> {
-  today = @excuses.filter(excuse => excuse.day == @day)
+// What a day's news should say of the player's canceled orders.
+fn Model.cancellations(self, day: Int) -> List<Text> {
+  today = @excuses.filter(excuse => excuse.day == day)
   var lines = List<Text>()
   for excuse in today {
     count = today.count(other => other == excuse)
@@ -262,24 +271,39 @@ fn printed_cancellations(reply: Str) -> List<Text> {
     .map(line => copy line)
 }
 
+// Checks the reply to `next`, which asked for this many days from `first_day` on.
+fn Model.check_days(self, reply: session.Reply, first_day: Int, days: Int) {
+  played = @day - first_day + 1
+  news = reply.text.split_text("\n=== Day ").list()[1..]
+  expect news.size == played
+  for at, text in news {
+    expect text.starts_with("{first_day + at} ===\n")
+    expect printed_cancellations(text) == @cancellations(first_day + at)
+  }
+
+  is_cut_short = played < days and @day < 30
+  expect reply.text.count("Stopped") == Int(is_cut_short)
+  expect reply.text.contains("\nStopped after {played} of {days} days.\nGOOD") == is_cut_short
+
+  cash = dollars(Usd.units(@cash[Int(Seller.you)]))
+  expect printed_board(reply.text) == @board() and reply.text.count("Your stall:") == 1
+  expect reply.text.contains("Evening of day {@day} of 30. You have {cash}.\n")
+  expect reply.is_last == (@day == 30)
+}
+
 // Returns the model as it ended.
-fn play_both(seed: Int) -> Model {
+fn play_both(seed: Int, evening: fn(edit Rng, Game) -> List<Command>) -> Model {
   var game = Game(seed), model = Model(seed), rng = random.new(seed)
   expect printed_board(session.welcome(game)) == model.board()
   while not game.is_over() {
-    for command in restless.evening(edit rng, game) {
+    for command in evening(edit rng, game) {
+      tomorrow = model.day + 1
       reply = session.respond(edit game, restless.typed(command))
       model.obey(command)
       expect Seller.all.map(seller => game.ledger.cash(seller).units) == model.cash
       expect Seller.all.map(seller => Good.all.map(good => Int(game.ledger.stock(seller, good))))
         == model.stock
-      if command is :next {
-        cash = dollars(Usd.units(model.cash[Int(Seller.you)]))
-        expect printed_board(reply.text) == model.board()
-        expect printed_cancellations(reply.text) == model.cancellations()
-        expect reply.text.contains("Evening of day {model.day} of 30. You have {cash}.\n")
-        expect reply.is_last == (model.day == 30)
-      }
+      if command is :next(days) { model.check_days(reply, tomorrow, days) }
     }
   }
 
@@ -288,7 +312,7 @@ fn play_both(seed: Int) -> Model {
 }
 
 test "the first 40 seasons go as the model says, and have squeezes and canceled orders in them" {
-  models = List.filled_by(40, seed => play_both(seed))
+  models = List.filled_by(40, seed => play_both(seed, restless.evening))
   expect models.sum(model => model.squeezes.size) >= 20
 
   // Robots restock more than a day's shoppers can buy, so game.tests empties a market by hand.
@@ -298,4 +322,8 @@ test "the first 40 seasons go as the model says, and have squeezes and canceled 
   }
 }
 
-test "any other season goes as the model says" (seed: Int) { _ = play_both(seed) }
+test "any other season goes as the model says" (seed: Int) { _ = play_both(seed, restless.evening) }
+
+test "a season in which the stall runs itself goes as the model says" (seed: Int) {
+  _ = play_both(seed, restless.automated_evening)
+}

@@ -1,6 +1,6 @@
 // Answers each line that the player types. It uses no ports, so a test can play a whole season.
 import ./commands { Command, Mistake }
-import ./game { Game, Refusal, Topic, fee, prize_price, season_days }
+import ./game { Count, Game, Refusal, Topic, fee, prize_price, season_days }
 import ./market { Market }
 import ./money { dollars }
 import ./report
@@ -34,6 +34,8 @@ fn help() -> Text {
     study pencil        pay {dollars(fee(:good(:pencil)))} for a good's whole price history
     study ROBOT         pay {dollars(fee(:robot(:acme)))} to set a robot's prices against its rivals'
     next (or n)         open for a day
+    next 5 (or n 5)     open for five days, or until you take a loss, have an order
+                        canceled or win the prize
     look (or l)         show the board again
     quit                close early, and read the closing report
 
@@ -103,7 +105,7 @@ fn obey(edit game: Game, command: Command) -> Reply {
       say("Your {good.plural} won't be listed.")
     }
     :study(topic) => study(edit game, topic)
-    :next => play_day(edit game)
+    :next(days) => play_days(edit game, days)
     :look => Reply { text: screens.board(game) }
     :help => say(help())
     :quit => close(game)
@@ -128,9 +130,19 @@ fn study(edit game: Game, topic: Topic) -> Reply {
   say("{findings}{receipt} {cash_left(game)}")
 }
 
-fn play_day(edit game: Game) -> Reply {
-  tradings = game.play_day()
-  text = "{screens.news(game, tradings)}\n{screens.board(game)}"
+fn play_days(edit game: Game, days: Count) -> Reply {
+  var news = "", notice = ""
+  for played in 1..=days {
+    tradings = game.play_day()
+    news.add(screens.news(game, tradings))
+    if game.is_over() { break }
+    if played < days and game.needs_attention(tradings) {
+      notice = "Stopped after {played} of {days.with_commas()} days.\n"
+      break
+    }
+  }
+
+  text = "{news}\n{notice}{screens.board(game)}"
   if game.is_over() {
     Reply { text: text + close(game).text, is_last: true }
   } else {

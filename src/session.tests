@@ -136,3 +136,44 @@ test "an item that costs more than I asked is blamed on my prices even after tod
       "notebook: You canceled 2 orders: Gumdrop wanted $5.03, more than you asked today or yesterday.",
     ]
 }
+
+// Plays season 1, and returns the last reply.
+fn reply_after(lines: [Str]) -> Text {
+  var game = Game(1), reply = ""
+  for line in lines { reply = respond(edit game, line).text }
+  reply
+}
+
+test "a run of days has each day's news, and just the last board" {
+  var game = Game(1), news = ""
+  for _ in 0..3 {
+    news.add(respond(edit game, "next").text.cut_text("\nGOOD").0)
+  }
+
+  expect reply_after([each("next 3", "n 3")]) == "{news}\n{screens.board(game)}"
+}
+
+test "a run of days ends with the season" {
+  reply = reply_after([each("next 99", "next 30", "next 9,223,372,036,854,775,807")])
+  expect reply.count("=== Day") == 30 and reply.count("Your stall:") == 1
+  expect reply.contains("You close with $20.00.") and not reply.contains("Stopped")
+}
+
+test "a canceled order stops a run of days" {
+  reply = reply_after(["price pencil 1.00", "next 1000"])
+  expect reply.contains("\n\nStopped after 1 of 1,000 days.\nGOOD")
+  expect reply.contains("Evening of day 1 ")
+}
+
+test "a loss stops a run of days, though every order was filled" {
+  reply = reply_after(["price pencil 2.50", "next", "buy 6 pencils", "price pencil 1", "next 2"])
+  expect reply.contains("pencil: You sold 1 pencil at $1.00, had none, and paid Tally $2.50")
+  expect reply.contains("Stopped after 1 of 2 days.") and not reply.contains("You canceled")
+}
+
+test "a setback on the last day of a run, or of the season, doesn't cut it short" {
+  reply = reply_after(
+    each(["next", "price pencil 1.00", "next 1"], ["next 29", "price pencil 1.00", "next 5"])
+  )
+  expect reply.contains("You canceled") and not reply.contains("Stopped")
+}

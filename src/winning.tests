@@ -159,3 +159,11 @@ test "a player who wins on the last day isn't told to play on" {
   expect reply.is_last and reply.text.ends_with("to Legible on day 30.\n")
   expect not reply.text.contains("Play on")
 }
+
+test "winning the prize stops a run of days, and having won it doesn't" {
+  var game = before_squeeze_at(1_000_000, 13)
+  expect session.respond(edit game, "next 5").text.contains("Stopped after 1 of 5 days.")
+  say(edit game, "unlist pencil")
+  say(edit game, "unlist ruler")
+  expect not session.respond(edit game, "next 5").text.contains("Stopped") and game.day == 18
+}
