@@ -17,6 +17,7 @@ Each evening you see the day's listings, and type commands, one to a line.
 | `buy 2 from Tally` | Buys a robot's stock, at its price on the board. Names change with the season |
 | `price pencil 2.40` | Lists at this price from tomorrow, until you change it |
 | `unlist pencil` | Takes your listing down |
+| `keep 7 pencils` | Tops your stock up to 7 from the wholesaler as each day begins, as far as your cash goes, listed or not. `keep 0 pencils` ends it |
 | `study pencil` | Shows every price that the good has had, for $2 |
 | `study Tally` | Sets a robot's last ten prices against its rivals' of the day before, for $3 |
 | `next` | Opens for a day |

@@ -1,5 +1,5 @@
 // Reads a line that the player typed.
-import ./game { Count, Topic }
+import ./game { Count, Level, Topic }
 import ./goods { Good }
 import ./money { Price, parse_price, plain_digits }
 import ./sellers { Seller }
@@ -9,6 +9,7 @@ pub type Command =
   | buy_from(Seller, Count)
   | price(Good, Price)
   | unlist(Good)
+  | keep(Good, Level)
   | study(Topic)
   | next(days: Count)
   | look
@@ -22,9 +23,11 @@ pub table Mistake | advice: Str {
   unknown_name    | "That isn't a good or a robot. Type look to see their names."
   bad_count       | "The number to buy has to be a whole number, 1 or more."
   bad_days        | "The number of days has to be a whole number, 1 or more."
+  bad_level       | "The number to keep has to be a whole number, 0 or more."
   bad_price       | "A price is in dollars and whole cents, from 0.01 to 92,233,720,368,547,758.07."
   buy_usage       | "Try: buy 10 pencils, or buy 10 from ROBOT."
   price_usage     | "Try: price pencil 2.40, or unlist pencil."
+  keep_usage      | "Try: keep 7 pencils, or keep 0 pencils to stop."
   study_usage     | "Try: study pencil, or study ROBOT."
   next_usage      | "Try: next, or next 5."
 }
@@ -40,6 +43,8 @@ pub fn parse(line: Str) -> Command {
       :price(parse_good(good), parse_price(price) else fail Mistake.bad_price)
     ["unlist", good] => :unlist(parse_good(good))
     ["price" | "unlist", ..] => fail Mistake.price_usage
+    ["keep", level, good] if level[0].is_digit() => :keep(parse_good(good), parse_level(level))
+    ["keep", ..] => fail Mistake.keep_usage
     ["study", name] => :study(parse_topic(name))
     ["study", ..] => fail Mistake.study_usage
     ["next" | "n"] => :next(1)
@@ -68,3 +73,8 @@ fn parse_topic(word: Str) -> Topic {
 fn read_count(word: Str) -> Count? { Count.of(try plain_digits(word)?.to_int()) }
 
 fn parse_count(word: Str) -> Count { read_count(word) else fail Mistake.bad_count }
+
+fn parse_level(word: Str) -> Level {
+  number = plain_digits(word)?.to_int() else fail Mistake.bad_level
+  Level.of(number) else fail Mistake.bad_level
+}

@@ -17,6 +17,9 @@ const lead_in_days = 10
 
 pub type Count = Int where it >= 1
 
+// The stock that a standing order tops up to. At 0 there's no order.
+pub type Level = Int where it >= 0
+
 // What the player can pay to study: a good's price history, or how one robot has moved.
 pub type Topic = good(Good) | robot(Seller)
 
@@ -34,7 +37,10 @@ pub type Refusal =
 // An item that the player sold to a robot, which needed it for an order and took a loss on it.
 pub data Squeeze { day: Int, good: Good, robot: Seller, price: Price }
 
-pub data Trading { good: Good, visits: List<Visit> }
+// How many items a standing order bought, and how many more it lacked the cash for.
+pub data TopUp { bought: Int, short: Int }
+
+pub data Trading { good: Good, top_up: TopUp, visits: List<Visit> }
 
 pub type Game {
   pub readonly seed: Int,
@@ -43,6 +49,7 @@ pub type Game {
   pub readonly markets: List<Market>,
   pub readonly squeezes: List<Squeeze> = [],
   prices: [Price?; Good.all.size] = [none; Good.all.size],
+  levels: [Level; Good.all.size] = [0; Good.all.size],
   studied_today: List<Topic> = [],
 }
   claim @markets.size == Good.all.size and every at, market in @markets { Int(market.good) == at }
@@ -63,7 +70,8 @@ pub type Game {
     }
   }
 
-  // The player's prices stand until the player changes them.
+  // The player's prices and standing orders stand until the player changes them.
+  claim every method except [keep] { @levels == old @levels }
   claim every method except [set_price] { @prices == old @prices }
 
   // A study stays paid for until the next day.
@@ -103,6 +111,8 @@ pub fn Game.market(self, good: Good) -> read Market { @markets[Int(good)] }
 pub fn Game.cash(self) -> Cash { @ledger.cash(:you) }
 
 pub fn Game.price(self, good: Good) -> Price? { @prices[Int(good)] }
+
+pub fn Game.level(self, good: Good) -> Level { @levels[Int(good)] }
 
 pub fn Game.is_over(self) -> Bool { @day >= season_days }
 
@@ -146,6 +156,17 @@ pub fn Game.set_price(edit self, good: Good, price: Price?) {
   claim identical(@ledger, old @ledger)
 
   @prices[Int(good)] = price
+}
+
+// Replaces the good's standing order, which buys nothing until the next day begins.
+pub fn Game.keep(edit self, good: Good, level: Level) {
+  claim every each: Good {
+    @level(each) == if each == good { level } else { (old self).level(each) }
+  }
+
+  claim identical(@ledger, old @ledger)
+
+  @levels[Int(good)] = level
 }
 
 pub fn Game.buy_wholesale(edit self, good: Good, count: Count) {
@@ -222,7 +243,7 @@ pub fn Game.pay_to_study(edit self, topic: Topic) -> Cash {
   fee(topic)
 }
 
-// Everyone posts a price, the shoppers come, and then the robots restock.
+// The player tops up, everyone posts a price, the shoppers come, and then the robots restock.
 pub fn Game.play_day(edit self) -> List<Trading> {
   require not @is_over()
   claim @day == old @day + 1 and @markets.size == old @markets.size and result.size == @markets.size
@@ -236,14 +257,20 @@ pub fn Game.play_day(edit self) -> List<Trading> {
   // Every sale is at the price on the board, and within its shopper's budget.
   claim every at, trading in result { is_fair(trading, @markets[at]) }
 
-  // Those sales are all the money that comes in, and all that moves the player's cash.
+  // Those sales are all the money that comes in. Only they and the top-ups move the player's cash.
   claim @ledger.paid_by_shoppers.units == old @ledger.paid_by_shoppers.units + result.sum(receipts)
-  claim @cash().units == (old self).cash().units + result.sum(player_takings)
+  claim @cash().units
+    == (old self).cash().units + result.sum(player_takings) - result.sum(top_up_cents)
 
   claim @studied_today.is_empty()
 
   @day += 1
   @studied_today.clear()
+
+  // Every good is topped up first, so that none of today's takings can pay for that.
+  var top_ups = List<TopUp>()
+  for good in Good.all { top_ups.push(top_up(edit @ledger, good, @levels[Int(good)])) }
+
   var tradings = List<Trading>()
   for edit market in @markets {
     good = market.good
@@ -252,7 +279,7 @@ pub fn Game.play_day(edit self) -> List<Trading> {
     visits = trading.open_for_the_day(edit @ledger, good, stalls(market), shoppers)
     @squeezes.append(squeezes_in(visits, @day, good))
     restock(edit @ledger, market)
-    tradings.push(Trading { good, visits })
+    tradings.push(Trading { good, top_up: top_ups[Int(good)], visits })
   }
 
   tradings
@@ -273,6 +300,15 @@ spec fn receipts(trading: Trading) -> Int { trading.visits.sum(paid_cents) }
 
 spec fn player_takings(trading: Trading) -> Int {
   trading.visits.sum(visit => takings(visit, :you))
+}
+
+spec fn top_up_cents(trading: Trading) -> Int { trading.top_up.bought * trading.good.cost.units }
+
+fn top_up(edit ledger: Ledger, good: Good, level: Level) -> TopUp {
+  wanted = max(level - ledger.stock(:you, good), 0)
+  bought = min(wanted, ledger.affordable(:you, good.cost))
+  ledger.buy_wholesale(:you, good, bought)
+  TopUp { bought, short: wanted - bought }
 }
 
 pub fn stars_of(market: Market, seller: Seller) -> Int {

@@ -18,7 +18,14 @@ pub fn evening(edit rng: Rng, game: Game) -> List<Command> {
 // The same for a player who also lets the stall run itself.
 pub fn automated_evening(edit rng: Rng, game: Game) -> List<Command> {
   var commands = List<Command>()
-  for _ in 0..rng.below(4) { commands.push(any_command(edit rng, game)) }
+  for _ in 0..rng.below(5) {
+    good = Good.all[rng.below(Good.all.size)]
+    commands.push(match rng.below(3) {
+      0 => :keep(good, any_level(edit rng))
+      else => any_command(edit rng, game)
+    })
+  }
+
   commands + [Command.next(rng.between(1, 6))]
 }
 
@@ -44,12 +51,21 @@ fn any_price(edit rng: Rng, good: Good, rival: Listing) -> Price {
   }
 }
 
+fn any_level(edit rng: Rng) -> Int {
+  match rng.below(20) {
+    0..=3 => 0
+    4 => Int.max_value()
+    else => rng.between(1, 9)
+  }
+}
+
 pub fn typed(command: Command) -> Text {
   match command {
     :buy_wholesale(good, count) => "buy {count} {good.plural}"
     :buy_from(robot, count) => "buy {count} from {robot.title}"
     :price(good, price) => "price {good.name} {price}"
     :unlist(good) => "unlist {good.name}"
+    :keep(good, level) => "keep {level} {good.plural}"
     :study(:good(good)) => "study {good.name}"
     :study(:robot(robot)) => "study {robot.title}"
     :next(1) => "next"

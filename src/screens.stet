@@ -1,6 +1,6 @@
 // What the player sees during the season: the board, and the news of each day.
 import unicode
-import ./game { Game, Trading, season_days, stars_of }
+import ./game { Game, Level, TopUp, Trading, season_days, stars_of }
 import ./goods { Good }
 import ./ledger { Ledger }
 import ./market { Market, price_of }
@@ -86,8 +86,8 @@ fn change(before: Price?, now: Price) -> Text {
 
 fn is_crash(before: Price, now: Price) -> Bool { now.units <= before.units / 4 }
 
-// What the player has of one good, and asks for it.
-data Holding { good: Good, stock: Size, price: Price? }
+// What the player has of one good, asks for it and keeps of it.
+data Holding { good: Good, stock: Size, price: Price?, level: Level }
 
 fn holdings_of(game: Game) -> List<Holding> {
   claim never panics
@@ -96,6 +96,7 @@ fn holdings_of(game: Game) -> List<Holding> {
     good,
     stock: game.ledger.stock(:you, good),
     price: game.price(good),
+    level: game.level(good),
   })
 }
 
@@ -110,13 +111,24 @@ fn status(day: Int, cash: Cash, holdings: [Holding]) -> Text {
   })
 
   stall = if items.is_empty() { "empty" } else { items.join(", ") }
-  "Your stall: {stall}.\nEvening of day {day} of {season_days}. You have {dollars(cash)}.\n"
+  "Your stall: {stall}.\n"
+    + holdings.filter_map(instructions).join("")
+    + "Evening of day {day} of {season_days}. You have {dollars(cash)}.\n"
+}
+
+// The board's line about what the stall does by itself with one good.
+fn instructions(holding: Holding) -> Text? {
+  if holding.level == 0 { return none }
+  "Your {holding.good.plural}: keep {holding.level.with_commas()}.\n"
 }
 
 pub fn news(game: Game, tradings: [Trading]) -> Text {
   var text = "\n=== Day {game.day} ===\n"
   for trading in tradings {
-    for line in stories(trading.good, trading.visits) { text.add("{trading.good.name}: {line}\n") }
+    good = trading.good
+    for line in top_up_stories(good, trading.top_up) + stories(good, trading.visits) {
+      text.add("{good.name}: {line}\n")
+    }
   }
 
   if game.won_today() {
@@ -134,6 +146,20 @@ const prize_pencil = """
      |  |    YOU SOLD THE MILLION DOLLAR PENCIL     >>
      '--'------------------------------------------'
   """
+
+fn top_up_stories(good: Good, top_up: TopUp) -> List<Text> {
+  TopUp { bought, short } = top_up
+  var lines = List<Text>()
+  if bought > 0 {
+    lines.push("You restocked {bought.with_commas()} for {dollars(good.cost * bought)}.")
+  }
+
+  if short > 0 {
+    lines.push("You couldn't afford {short.with_commas()} more.")
+  }
+
+  lines
+}
 
 fn stories(good: Good, visits: [Visit]) -> List<Text> {
   // Shoppers who were served alike share a line.
@@ -226,6 +252,7 @@ spec fn look_alike(one: Game, other: Game) -> Bool {
     and one.squeezes == other.squeezes
     and one.cash() == other.cash()
     and (every good: Good { one.price(good) == other.price(good) })
+    and (every good: Good { one.level(good) == other.level(good) })
     and (every good: Good {
       every seller: Seller {
         one.ledger.stock(seller, good) == other.ledger.stock(seller, good)

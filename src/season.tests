@@ -15,7 +15,13 @@ import ./session
 // One line of the board. All of the model's money is in cents.
 data Offer { seller: Seller, stars: Int, price: Int, yesterday: Int?, took_a_loss: Bool = false }
 
-data Aisle { good: Good, robots: List<Robot>, offers: List<Offer> = [], asking: Int? = none }
+data Aisle {
+  good: Good,
+  robots: List<Robot>,
+  offers: List<Offer> = [],
+  asking: Int? = none,
+  kept: Int = 0,
+}
 
 // One of the player's canceled orders, and its reason as the news should word it.
 data Excuse { day: Int, good: Good, reason: Text }
@@ -29,7 +35,8 @@ type Model {
   studied: List<Topic> = [],
   squeezes: List<Squeeze> = [],
   excuses: List<Excuse> = [],
-  alarms: List<Int> = [],  // The days after which a run of days has to stop.
+  restocking_news: List<(Int, Text)> = [],  // Each line, with its day.
+  alarms: List<Int> = [],                   // The days after which a run of days has to stop.
 }
 
 fn Model.new(seed: Int) -> Model {
@@ -120,6 +127,7 @@ fn Model.obey(edit self, command: Command) {
     }
     :price(good, price) => @aisles[Int(good)].asking = price.units
     :unlist(good) => @aisles[Int(good)].asking = none
+    :keep(good, level) => @aisles[Int(good)].kept = level
     :study(topic) => {
       if topic is :robot(robot) and @aisle_of(robot) is none { return }
       fee = if topic is :good(_) { 200 } else { 300 }
@@ -140,9 +148,28 @@ fn Model.aisle_of(self, seller: Seller) -> Aisle? {
   @aisles.first_where(aisle => aisle.robots.any(robot => robot.shop.seller == seller))
 }
 
+fn Model.fill_standing_order(edit self, good: Good) {
+  (kept, cost) = (@aisles[Int(good)].kept, good.cost.units)
+  var bought = 0
+  while @has(:you, good) < kept and @cash[Int(Seller.you)] >= cost {
+    @add(:you, -cost, good, 1)
+    bought += 1
+  }
+
+  (paid, missing) = (dollars(Usd.units(bought * cost)), kept - @has(:you, good))
+  if bought > 0 {
+    @restocking_news.push((@day, "{good.name}: You restocked {bought.with_commas()} for {paid}."))
+  }
+
+  if missing > 0 {
+    @restocking_news.push((@day, "{good.name}: You couldn't afford {missing.with_commas()} more."))
+  }
+}
+
 fn Model.play_day(edit self) {
   @day += 1
   @studied = []
+  for good in Good.all { @fill_standing_order(good) }
   for good in Good.all {
     var aisle = copy @aisles[Int(good)]
     aisle.post()
@@ -271,6 +298,12 @@ fn printed_cancellations(reply: Str) -> List<Text> {
     .map(line => copy line)
 }
 
+fn printed_restocking(reply: Str) -> List<Text> {
+  reply.lines()
+    .filter(line => line.contains("restocked") or line.contains("afford"))
+    .map(line => copy line)
+}
+
 // Checks the reply to `next`, which asked for this many days from `first_day` on.
 fn Model.check_days(self, reply: session.Reply, first_day: Int, days: Int) {
   played = @day - first_day + 1
@@ -279,6 +312,8 @@ fn Model.check_days(self, reply: session.Reply, first_day: Int, days: Int) {
   for at, text in news {
     expect text.starts_with("{first_day + at} ===\n")
     expect printed_cancellations(text) == @cancellations(first_day + at)
+    expect printed_restocking(text)
+      == @restocking_news.filter(told => told.0 == first_day + at).map(told => told.1)
   }
 
   is_cut_short = played < days and @day < 30

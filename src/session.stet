@@ -31,6 +31,7 @@ fn help() -> Text {
     buy 10 from ROBOT   buy a robot's stock, at its price on the board
     price pencil 2.40   list at this price from tomorrow, until you change it
     unlist pencil       take your listing down
+    keep 7 pencils      top up to 7 from the wholesaler as each day begins; 0 ends it
     study pencil        pay {dollars(fee(:good(:pencil)))} for a good's whole price history
     study ROBOT         pay {dollars(fee(:robot(:acme)))} to set a robot's prices against its rivals'
     next (or n)         open for a day
@@ -92,7 +93,7 @@ fn obey(edit game: Game, command: Command) -> Reply {
     }
     :price(good, price) => {
       game.set_price(good, price)
-      warning = if game.ledger.stock(:you, good) == 0 {
+      warning = if game.ledger.stock(:you, good) == 0 and game.level(good) == 0 {
         " You have none, so you'll buy one for each order."
       } else {
         ""
@@ -103,6 +104,11 @@ fn obey(edit game: Game, command: Command) -> Reply {
     :unlist(good) => {
       game.set_price(good, none)
       say("Your {good.plural} won't be listed.")
+    }
+    :keep(good, level) => {
+      game.keep(good, level)
+      if level == 0 { return say("Your {good.plural} won't be topped up.") }
+      say("Your {good.plural} will be topped up to {level.with_commas()} as each day begins.")
     }
     :study(topic) => study(edit game, topic)
     :next(days) => play_days(edit game, days)

@@ -177,3 +177,53 @@ test "a setback on the last day of a run, or of the season, doesn't cut it short
   )
   expect reply.contains("You canceled") and not reply.contains("Stopped")
 }
+
+fn news_about_me(reply: Str) -> List<Text> {
+  reply.lines().filter(line => line.contains(": You ")).map(line => copy line)
+}
+
+test "every good is topped up in the board's order, before any shopper comes" {
+  reply = reply_after([
+    "keep 7 staplers", "keep 7 notebooks", "keep 7 pencils", "price pencil 2.40", "next",
+  ])
+  expect news_about_me(reply) == [
+    "pencil: You restocked 7 for $3.50.",
+    "pencil: You sold 1 pencil at $2.40.",
+    "notebook: You restocked 7 for $8.40.",
+    "stapler: You restocked 4 for $8.00.",
+    "stapler: You couldn't afford 3 more.",
+  ]
+  expect reply.ends_with("""
+    Your stall: 6 pencils at $2.40, 7 notebooks unlisted, 4 staplers unlisted.
+    Your pencils: keep 7.
+    Your notebooks: keep 7.
+    Your staplers: keep 7.
+    Evening of day 1 of 30. You have $2.50.
+
+    """)
+}
+
+test "a standing order buys nothing when it's typed, and is replaced or ended by another" {
+  var game = Game(1)
+  expect respond(edit game, "keep 1000 pencils").text
+    == "Your pencils will be topped up to 1,000 as each day begins.\n"
+  expect respond(edit game, "look").text.ends_with(
+    "Your stall: empty.\nYour pencils: keep 1,000.\nEvening of day 0 of 30. You have $20.00.\n"
+  )
+  expect respond(edit game, "keep 0 pencils").text == "Your pencils won't be topped up.\n"
+  expect game == Game(1)
+  expect news_about_me(reply_after(["keep 9 pencils", "keep 2 pencils", "unlist pencil", "next"]))
+    == ["pencil: You restocked 2 for $1.00."]
+}
+
+test "a surplus is left alone, and a shortfall doesn't stop a run of days" {
+  reply = reply_after(["buy 40 pencils", "keep 7 pencils", "keep 1 ruler", "next 2"])
+  expect news_about_me(reply) == List.filled<Text>(2, "ruler: You couldn't afford 1 more.")
+  expect reply.contains("Your stall: 40 pencils unlisted.")
+}
+
+test "there's no warning that I have none of a good that I keep" {
+  expect reply_after(["keep 1 ruler", "price ruler 3"]) == "Your rulers will be listed at $3.00.\n"
+  expect reply_after(["keep 1 ruler", "price eraser 3"]).contains("You have none")
+  expect reply_after(["keep 1 ruler", "keep 0 rulers", "price ruler 3"]).contains("You have none")
+}
