@@ -1,7 +1,7 @@
 import ./cast
 import ./goods { Good }
 import ./market { Robot, Shop }
-import ./pricing { Formula }
+import ./pricing { Asking, Formula }
 
 // Acme triples the dearest listing up to $100, and Nib matches Acme. A pencil is inflated above
 // $10.
@@ -14,7 +14,7 @@ fn pair_after(player_prices: [Price?]) -> Market {
       formula: Formula { watch: :rival(:acme), home: 2.00 },
     },
   ])
-  for price in player_prices { market.post(price) }
+  for price in player_prices { market.post(price.map(amount => Asking.fixed(amount))) }
   market
 }
 
@@ -53,7 +53,7 @@ test "every link is a real listing, and every inflated day is in a bubble" (
 ) {
   var market = cast.deal_markets(seed).remove(Int(good))
   for cents in player_cents {
-    market.post(cents.map(amount => Price.units(Int(amount) + 1)))
+    market.post(cents.map(amount => Asking.fixed(Price.units(Int(amount) + 1))))
   }
 
   bubbles = find_bubbles(market)

@@ -4,7 +4,7 @@ import ./goods { Good }
 import ./ledger { Ledger, gained, is_untouched }
 import ./market { Market, price_of }
 import ./money { Cash, Price }
-import ./pricing { Listing }
+import ./pricing { Asking, Listing, price_after }
 import ./sellers { Seller }
 import ./trading { Stall, Visit, paid_cents, takings }
 
@@ -48,7 +48,7 @@ pub type Game {
   pub readonly ledger: Ledger,
   pub readonly markets: List<Market>,
   pub readonly squeezes: List<Squeeze> = [],
-  prices: [Price?; Good.all.size] = [none; Good.all.size],
+  askings: [Asking?; Good.all.size] = [none; Good.all.size],
   levels: [Level; Good.all.size] = [0; Good.all.size],
   studied_today: List<Topic> = [],
 }
@@ -72,7 +72,7 @@ pub type Game {
 
   // The player's prices and standing orders stand until the player changes them.
   claim every method except [keep] { @levels == old @levels }
-  claim every method except [set_price] { @prices == old @prices }
+  claim every method except [set_price] { @askings == old @askings }
 
   // A study stays paid for until the next day.
   claim every method except [play_day] {
@@ -110,7 +110,10 @@ pub fn Game.market(self, good: Good) -> read Market { @markets[Int(good)] }
 
 pub fn Game.cash(self) -> Cash { @ledger.cash(:you) }
 
-pub fn Game.price(self, good: Good) -> Price? { @prices[Int(good)] }
+pub fn Game.asking(self, good: Good) -> Asking? { @askings[Int(good)] }
+
+// What the player will be listed at tomorrow.
+pub fn Game.price(self, good: Good) -> Price? { price_after(@asking(good), @market(good).latest()) }
 
 pub fn Game.level(self, good: Good) -> Level { @levels[Int(good)] }
 
@@ -153,9 +156,12 @@ pub fn Game.set_price(edit self, good: Good, price: Price?) {
     @price(each) == if each == good { price } else { (old self).price(each) }
   }
 
+  claim not (@asking(good) is some(:rule(_)))
+  claim every each: Good { each == good or @asking(each) == (old self).asking(each) }
+
   claim identical(@ledger, old @ledger)
 
-  @prices[Int(good)] = price
+  @askings[Int(good)] = price.map(amount => Asking.fixed(amount))
 }
 
 // Replaces the good's standing order, which buys nothing until the next day begins.
@@ -274,7 +280,7 @@ pub fn Game.play_day(edit self) -> List<Trading> {
   var tradings = List<Trading>()
   for edit market in @markets {
     good = market.good
-    market.post(@prices[Int(good)])
+    market.post(@askings[Int(good)])
     shoppers = cast.deal_shoppers(@seed, @day, good)
     visits = trading.open_for_the_day(edit @ledger, good, stalls(market), shoppers)
     @squeezes.append(squeezes_in(visits, @day, good))

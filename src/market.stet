@@ -1,7 +1,7 @@
 // The robots that sell one good, and every price that has been listed for it.
 import ./goods { Good }
 import ./money { Cash, Price }
-import ./pricing { Cause, Formula, Listing }
+import ./pricing { Asking, Cause, Formula, Listing, price_after }
 import ./sellers { Seller }
 
 // What anyone can see of a robot. Each night it restocks to `shelf` items, which may be none.
@@ -65,13 +65,13 @@ pub fn Market.latest(self) -> [Listing] { @history[@history.size - 1] }
 pub fn Market.shops(self) -> List<Shop> { @robots.map(robot => robot.shop) }
 
 // Posts a new day's listings. The robots don't see the player's price until tomorrow.
-pub fn Market.post(edit self, player_price: Price?) {
+pub fn Market.post(edit self, asking: Asking?) {
   claim @robots == old @robots
   claim @history.size == old @history.size + 1 and @history[..old @history.size] == old @history
-  claim price_of(@latest(), :you) == player_price
+  claim price_of(@latest(), :you) == price_after(asking, (old self).latest())
 
   var today = @robots.map(robot => robot.listing_after(@latest()))
-  if player_price is some(price) { today.push(Listing { seller: :you, price }) }
+  if price_after(asking, @latest()) is some(price) { today.push(Listing { seller: :you, price }) }
   @history.push(today)
 }
 
@@ -104,7 +104,7 @@ pub fn Market.cause(self, position: Int, seller: Seller) -> Cause {
       match result {
         :copied(copied) => price_of(@history[position - 1], copied) is some(price)
           and @is_copy(position, listing, Listing { seller: copied, price })
-        :chosen | :reset => every model: Listing { not @is_copy(position, listing, model) }
+        :chosen | :reset | :held => every model: Listing { not @is_copy(position, listing, model) }
       }
     }
   }

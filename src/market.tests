@@ -19,9 +19,19 @@ test "two robots that follow each other spiral up, and crash" {
 test "a robot answers the player's price a day late" {
   var market =
     Market(:notebook, [robot(:acme, Formula { watch: :cheapest, rate: 0.9, home: 5.00 })])
-  market.post(2.00)
+  market.post(:fixed(2.00))
   market.post(none)
   market.post(none)
   expect market.prices(:acme) == [5.00, 5.00, 1.80, 5.00]
   expect market.prices(:you) == [2.00]
+}
+
+test "the player's rule answers a robot's price a day late" {
+  var market = Market(:notebook, [robot(:acme, Formula { watch: :dearest, rate: 3, home: 1.00 })])
+  for _ in 0..4 {
+    market.post(:rule(pricing.Rule { watch: :rival(:acme), rate: 2, max: 10.00 }))
+  }
+
+  expect market.prices(:acme) == [1.00, 1.00, 6.00, 6.00, 30.00]
+  expect market.prices(:you) == [2.00, 2.00, 10.00, 10.00]
 }

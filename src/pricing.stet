@@ -1,4 +1,4 @@
-// How a robot turns yesterday's listings into today's price.
+// How a robot's formula, or the player's rule, turns yesterday's listings into today's price.
 import ./money { Price, Usd }
 import ./sellers { Seller }
 
@@ -19,8 +19,21 @@ pub data Formula {
   ceiling: Price? = none,
 }
 
+pub type RuleRate = Rate where 0.01 <= it <= 100
+
+// The player's own formula. It never resets: a result outside its bounds is held at the bound.
+pub data Rule { watch: Watch, rate: RuleRate, min: Price? = none, max: Price? = none }
+  where are_in_order(min, max)
+
+pub fn are_in_order(min: Price?, max: Price?) -> Bool {
+  not (min is some(low) and max is some(high) and low > high)
+}
+
+// How the player prices a good.
+pub type Asking = fixed(Price) | rule(Rule)
+
 // Why a price is what it is. The closing report follows these back to find the loops.
-pub type Cause = chosen | copied(Seller) | reset
+pub type Cause = chosen | copied(Seller) | reset | held
 
 pub data Quote { price: Price, cause: Cause }
 
@@ -100,4 +113,26 @@ pub fn Formula.quote(self, robot: Seller, yesterday: [Listing]) -> Quote {
 
 fn Formula.allows(self, price: Usd) -> Bool {
   price >= @floor and not (@ceiling is some(ceiling) and price > ceiling)
+}
+
+// Returns none if the rule has no listing to follow.
+pub fn Rule.quote(self, yesterday: [Listing]) -> Quote? {
+  model = try watched(@watch, :you, yesterday)
+  lowest: Price = @min else 0.01
+  highest: Price = @max else Price.units(Int.max_value())
+
+  // A product too large to count is above any max.
+  match Usd(model.price).mul(@rate, :half_up) {
+    some(price) if price < lowest => Quote { price: lowest, cause: :held }
+    some(price) if price <= highest => Quote { price, cause: :copied(model.seller) }
+    else => Quote { price: highest, cause: :held }
+  }
+}
+
+// The price that's listed on the day after these listings.
+pub fn price_after(asking: Asking?, yesterday: [Listing]) -> Price? {
+  match try asking {
+    :fixed(price) => price
+    :rule(rule) => rule.quote(yesterday)?.price
+  }
 }

@@ -8,7 +8,7 @@ fn small_market() -> Market {
     Robot { shop: Shop { ..shop, seller: :ream }, formula: Formula { watch: :nobody, home: 2.00 } },
     Robot { shop, formula: Formula { watch: :dearest, rate: 1.5, home: 1.00 } },
   ])
-  market.post(1000.00)
+  market.post(:fixed(1000.00))
   market.post(none)
   market
 }
@@ -39,7 +39,7 @@ test "a robot's study has its last ten days, and only the rivals that it could h
   for _ in 0..9 { market.post(none) }
   expect robot_ratios(market, :nib).lines()[1].contains("You")
 
-  market.post(5.00)
+  market.post(:fixed(5.00))
   rows =
     robot_ratios(market, :nib).lines()[1..].map(line => line.words().list().map(word => Text(word)))
   expect rows[0] == ["DAY", "PRICE", "Ream", "cheapest", "dearest"]
