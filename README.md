@@ -16,6 +16,7 @@ Each evening you see the day's listings, and type commands, one to a line.
 | `buy 10 pencils` | Buys from the wholesaler |
 | `buy 2 from Tally` | Buys a robot's stock, at its price on the board. Names change with the season |
 | `price pencil 2.40` | Lists at this price from tomorrow, until you change it |
+| `price pencil 0.95 x cheapest` | Lists each day by a rule, until another `price` or an `unlist` |
 | `unlist pencil` | Takes your listing down |
 | `keep 7 pencils` | Tops your stock up to 7 from the wholesaler as each day begins, as far as your cash goes, listed or not. `keep 0 pencils` ends it |
 | `study pencil` | Shows every price that the good has had, for $2 |
@@ -30,6 +31,13 @@ without stock, and then has to buy the cheapest real item on the board to delive
 each good, such a seller will do that at a loss, paying up to what it asked *yesterday*. So think
 about where you want to be on the day that it crashes. An order that can't be filled is canceled,
 and the news counts yours and says why.
+
+A rule lists you at its rate times a robot's price of the day before, to the nearest cent. It follows
+`cheapest`, `dearest` or a robot of that good, as in `price ruler 2 x Foolscap`, and never your own
+listing. The rate is from 0.01 to 100, with four decimals at most. Add `min 1.00`, `max 3.00` or both,
+and a price outside them is held at the bound. Everyone treats the price like one that you typed, so
+a rule that follows a crash can make you take a loss. Rules and standing orders cost nothing to set,
+and the board lists them.
 
 The closing report reveals every formula, and traces each bubble through its loop to its start.
 

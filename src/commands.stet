@@ -2,12 +2,14 @@
 import ./game { Count, Level, Topic }
 import ./goods { Good }
 import ./money { Price, parse_price, plain_digits }
+import ./pricing { Rate, Rule, RuleRate, Watch, are_in_order }
 import ./sellers { Seller }
 
 pub type Command =
   | buy_wholesale(Good, Count)
   | buy_from(Seller, Count)
   | price(Good, Price)
+  | rule(Good, Rule)
   | unlist(Good)
   | keep(Good, Level)
   | study(Topic)
@@ -21,12 +23,16 @@ pub table Mistake | advice: Str {
   unknown_good    | "The goods are pencil, eraser, notebook, ruler and stapler."
   unknown_robot   | "That isn't a robot. Type look to see their names."
   unknown_name    | "That isn't a good or a robot. Type look to see their names."
+  unknown_watch   | "A rule follows cheapest, dearest or a robot. Type look to see their names."
   bad_count       | "The number to buy has to be a whole number, 1 or more."
   bad_days        | "The number of days has to be a whole number, 1 or more."
   bad_level       | "The number to keep has to be a whole number, 0 or more."
   bad_price       | "A price is in dollars and whole cents, from 0.01 to 92,233,720,368,547,758.07."
+  bad_rate        | "A rate is from 0.01 to 100, with four decimals at most."
+  crossed_bounds  | "The min can't be above the max."
   buy_usage       | "Try: buy 10 pencils, or buy 10 from ROBOT."
   price_usage     | "Try: price pencil 2.40, or unlist pencil."
+  rule_usage      | "Try: price pencil 0.95 x cheapest. You may add min 1.00, max 3.00 or both."
   keep_usage      | "Try: keep 7 pencils, or keep 0 pencils to stop."
   study_usage     | "Try: study pencil, or study ROBOT."
   next_usage      | "Try: next, or next 5."
@@ -34,13 +40,14 @@ pub table Mistake | advice: Str {
 
 pub fn parse(line: Str) -> Command {
   lowered = line.lower_ascii()
-  match lowered.words().list() {
+  words = lowered.words().list()
+  match words {
     ["buy", count, "from", robot] => :buy_from(parse_robot(robot), parse_count(count))
     ["buy", count, good] if count[0].is_digit() =>
       :buy_wholesale(parse_good(good), parse_count(count))
     ["buy", ..] => fail Mistake.buy_usage
-    ["price", good, price] =>
-      :price(parse_good(good), parse_price(price) else fail Mistake.bad_price)
+    ["price", good, price] => :price(parse_good(good), parse_amount(price))
+    ["price", good, _, "x", ..] => :rule(parse_good(good), parse_rule(words[2..]))
     ["unlist", good] => :unlist(parse_good(good))
     ["price" | "unlist", ..] => fail Mistake.price_usage
     ["keep", level, good] if level[0].is_digit() => :keep(parse_good(good), parse_level(level))
@@ -77,4 +84,34 @@ fn parse_count(word: Str) -> Count { read_count(word) else fail Mistake.bad_coun
 fn parse_level(word: Str) -> Level {
   number = plain_digits(word)?.to_int() else fail Mistake.bad_level
   Level.of(number) else fail Mistake.bad_level
+}
+
+fn parse_amount(word: Str) -> Price { parse_price(word) else fail Mistake.bad_price }
+
+// Reads words such as "0.95 x cheapest max 3.00".
+fn parse_rule(words: [Str]) -> Rule {
+  [rate, "x", watch, ..] = words else fail Mistake.rule_usage
+  (min, max) = parse_bounds(words[3..])
+  if not are_in_order(min, max) { fail Mistake.crossed_bounds }
+  Rule { rate: read_rate(rate) else fail Mistake.bad_rate, watch: parse_watch(watch), min, max }
+}
+
+fn read_rate(word: Str) -> RuleRate? { RuleRate.of(try Rate.read(try plain_digits(word))) }
+
+fn parse_watch(word: Str) -> Watch {
+  match word {
+    "cheapest" => :cheapest
+    "dearest" => :dearest
+    else => :rival(Seller.from_name(word) else fail Mistake.unknown_watch)
+  }
+}
+
+fn parse_bounds(words: [Str]) -> (Price?, Price?) {
+  match words {
+    [] => (none, none)
+    ["min", low] => (parse_amount(low), none)
+    ["max", high] => (none, parse_amount(high))
+    ["min", low, "max", high] | ["max", high, "min", low] => (parse_amount(low), parse_amount(high))
+    else => fail Mistake.rule_usage
+  }
 }

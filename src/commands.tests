@@ -53,6 +53,35 @@ test "a mistake in a standing order is named" {
   expect parse("keep 1 pony") fails :unknown_good
 }
 
+test "a rule is read with its bounds, in either order" {
+  rule = Rule { watch: :cheapest, rate: 0.95 }
+  expect parse("price pencil 0.95 x cheapest") == :rule(:pencil, rule)
+  expect parse("price pencil 0.95 x cheapest min $1") == :rule(:pencil, Rule { ..rule, min: 1.00 })
+  expect parse("price pencil 0.95 x cheapest max 3") == :rule(:pencil, Rule { ..rule, max: 3.00 })
+  expect parse("price pencil 0.95 x cheapest {each("min 3 max 1,000", "max 1000 min 3.00")}")
+    == :rule(:pencil, Rule { ..rule, min: 3.00, max: 1000.00 })
+  expect parse("Price Rulers 100 X Nib") == :rule(:ruler, Rule { watch: :rival(:nib), rate: 100 })
+  expect parse("price ruler 0.01 x dearest min 2 max 2")
+    == :rule(:ruler, Rule { watch: :dearest, rate: 0.01, min: 2.00, max: 2.00 })
+}
+
+test "a mistake in a rule is named" {
+  for rate in ["0", "0.0099", "100.0001", "0.99999", "-1", "+1", "$1", "1e1", "0,5", "x", "."] {
+    expect parse("price pencil {rate} x nib") fails :bad_rate
+  }
+
+  for rest in ["", "nib min", "nib 3", "nib min 1 min 2", "nib max 1 min 1 max 1"] {
+    expect parse("price pencil 1 x {rest}") fails :rule_usage
+  }
+
+  expect parse("price pencil 1 x {each("bob", "nobody")}") fails :unknown_watch
+  expect parse(
+    "price pencil 1 x nib {each("min 0", "max 1.001", "min 1 max ten")}"
+  ) fails :bad_price
+  expect parse("price pencil 1 x nib max 2.99 min 3") fails :crossed_bounds
+  expect parse("price pony 1 x nib") fails :unknown_good
+}
+
 test "the advice names every good" {
   expect Mistake.unknown_good.advice.contains(each(Good.all).name)
 }

@@ -4,7 +4,7 @@ import ./goods { Good }
 import ./ledger { Ledger, gained, is_untouched }
 import ./market { Market, price_of }
 import ./money { Cash, Price }
-import ./pricing { Asking, Listing, price_after }
+import ./pricing { Asking, Listing, Rule, price_after }
 import ./sellers { Seller }
 import ./trading { Stall, Visit, paid_cents, takings }
 
@@ -33,6 +33,7 @@ pub type Refusal =
   | too_dear(each: Price, affordable: Int)
   | short_of_stock(robot: Seller, stock: Size)
   | not_trading(Seller)
+  | nothing_to_follow(Good)
 
 // An item that the player sold to a robot, which needed it for an order and took a loss on it.
 pub data Squeeze { day: Int, good: Good, robot: Seller, price: Price }
@@ -72,7 +73,7 @@ pub type Game {
 
   // The player's prices and standing orders stand until the player changes them.
   claim every method except [keep] { @levels == old @levels }
-  claim every method except [set_price] { @askings == old @askings }
+  claim every method except [set_price, set_rule] { @askings == old @askings }
 
   // A study stays paid for until the next day.
   claim every method except [play_day] {
@@ -162,6 +163,17 @@ pub fn Game.set_price(edit self, good: Good, price: Price?) {
   claim identical(@ledger, old @ledger)
 
   @askings[Int(good)] = price.map(amount => Asking.fixed(amount))
+}
+
+// The rule stands until the good's price is changed.
+pub fn Game.set_rule(edit self, good: Good, rule: Rule) {
+  claim if fails { identical(self, old self) }
+  claim if succeeds { @asking(good) == Asking.rule(rule) }
+  claim every each: Good { each == good or @asking(each) == (old self).asking(each) }
+  claim identical(@ledger, old @ledger)
+
+  if rule.quote(@market(good).latest()) is none { fail Refusal.nothing_to_follow(good) }
+  @askings[Int(good)] = :rule(rule)
 }
 
 // Replaces the good's standing order, which buys nothing until the next day begins.

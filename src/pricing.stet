@@ -9,6 +9,15 @@ pub data Listing { seller: Seller, price: Price }
 // Whose price a robot copies. It never copies its own.
 pub type Watch = nobody | cheapest | dearest | rival(Seller)
 
+pub fn Watch.title(self) -> Text {
+  match self {
+    :rival(rival) => rival.title
+    :cheapest => "cheapest"
+    :dearest => "dearest"
+    :nobody => "nobody"
+  }
+}
+
 // A robot multiplies the price that it watches by `rate`. If that falls outside its floor and
 // ceiling, its owner steps in and puts the price back to `home`, which is what makes a crash.
 pub data Formula {

@@ -5,7 +5,7 @@ import ./commands { Command }
 import ./game { Game }
 import ./goods { Good }
 import ./money { Price }
-import ./pricing { Listing }
+import ./pricing { Listing, Rule, RuleRate, Watch }
 import ./sellers { Seller }
 
 // One evening's commands, ending with `next`. Some of them will be refused.
@@ -22,6 +22,7 @@ pub fn automated_evening(edit rng: Rng, game: Game) -> List<Command> {
     good = Good.all[rng.below(Good.all.size)]
     commands.push(match rng.below(3) {
       0 => :keep(good, any_level(edit rng))
+      1 => :rule(good, any_rule(edit rng, game, good))
       else => any_command(edit rng, game)
     })
   }
@@ -51,6 +52,30 @@ fn any_price(edit rng: Rng, good: Good, rival: Listing) -> Price {
   }
 }
 
+fn any_rule(edit rng: Rng, game: Game, good: Good) -> Rule {
+  rival = game.market(good).latest()[rng.below(3)]
+  watch: Watch = match rng.below(10) {
+    0..=2 => :cheapest
+    3..=5 => :dearest
+    6..=8 => :rival(rival.seller)
+    else => :rival(Seller.all[rng.below(Seller.all.size)])
+  }
+
+  rate = RuleRate.units(match rng.below(10) {
+    0..=1 => 10_000
+    2..=7 => rng.between(5000, 20_000)
+    else => rng.between(100, 10.pow(rng.between(2, 6)))
+  })
+
+  bounds = [any_price(edit rng, good, rival), any_price(edit rng, good, rival)].sorted()
+  Rule {
+    watch,
+    rate,
+    min: if rng.below(3) == 0 { bounds[0] } else { none },
+    max: if rng.below(3) == 0 { bounds[1] } else { none },
+  }
+}
+
 fn any_level(edit rng: Rng) -> Int {
   match rng.below(20) {
     0..=3 => 0
@@ -64,6 +89,9 @@ pub fn typed(command: Command) -> Text {
     :buy_wholesale(good, count) => "buy {count} {good.plural}"
     :buy_from(robot, count) => "buy {count} from {robot.title}"
     :price(good, price) => "price {good.name} {price}"
+    :rule(good, rule) => "price {good.name} {rule.rate} x {rule.watch.title()}"
+      + (rule.max.map(high => " max {high}") else "")
+      + (rule.min.map(low => " min {low}") else "")
     :unlist(good) => "unlist {good.name}"
     :keep(good, level) => "keep {level} {good.plural}"
     :study(:good(good)) => "study {good.name}"

@@ -5,7 +5,7 @@ import ./goods { Good }
 import ./ledger { Ledger }
 import ./market { Market, price_of }
 import ./money { Cash, Price, dollars }
-import ./pricing { Listing }
+import ./pricing { Asking, Listing }
 import ./sellers { Seller }
 import ./trading { Canceled, Reason, Sale, Visit }
 
@@ -86,8 +86,8 @@ fn change(before: Price?, now: Price) -> Text {
 
 fn is_crash(before: Price, now: Price) -> Bool { now.units <= before.units / 4 }
 
-// What the player has of one good, asks for it and keeps of it.
-data Holding { good: Good, stock: Size, price: Price?, level: Level }
+// What the player has of one good, asks for it and keeps of it. `price` is tomorrow's.
+data Holding { good: Good, stock: Size, asking: Asking?, price: Price?, level: Level }
 
 fn holdings_of(game: Game) -> List<Holding> {
   claim never panics
@@ -95,6 +95,7 @@ fn holdings_of(game: Game) -> List<Holding> {
   Good.all.map(good => Holding {
     good,
     stock: game.ledger.stock(:you, good),
+    asking: game.asking(good),
     price: game.price(good),
     level: game.level(good),
   })
@@ -118,8 +119,15 @@ fn status(day: Int, cash: Cash, holdings: [Holding]) -> Text {
 
 // The board's line about what the stall does by itself with one good.
 fn instructions(holding: Holding) -> Text? {
-  if holding.level == 0 { return none }
-  "Your {holding.good.plural}: keep {holding.level.with_commas()}.\n"
+  var parts = List<Text>()
+  if holding.asking is some(:rule(rule)) {
+    parts.push("{rule.rate.text().without_trailing_zeros()} x {rule.watch.title()}")
+    if rule.min is some(low) { parts.push("min {dollars(low)}") }
+    if rule.max is some(high) { parts.push("max {dollars(high)}") }
+  }
+
+  if holding.level > 0 { parts.push("keep {holding.level.with_commas()}") }
+  if parts.is_empty() { none } else { "Your {holding.good.plural}: {parts.join(", ")}.\n" }
 }
 
 pub fn news(game: Game, tradings: [Trading]) -> Text {
@@ -251,7 +259,7 @@ spec fn look_alike(one: Game, other: Game) -> Bool {
   one.day == other.day
     and one.squeezes == other.squeezes
     and one.cash() == other.cash()
-    and (every good: Good { one.price(good) == other.price(good) })
+    and (every good: Good { one.asking(good) == other.asking(good) })
     and (every good: Good { one.level(good) == other.level(good) })
     and (every good: Good {
       every seller: Seller {

@@ -7,7 +7,7 @@ import ./game { Game, Squeeze, Topic }
 import ./goods { Good }
 import ./market { Robot }
 import ./money { Price, Usd, dollars }
-import ./pricing { Formula }
+import ./pricing { Formula, Rule, Watch }
 import ./restless
 import ./sellers { Seller }
 import ./session
@@ -20,6 +20,7 @@ data Aisle {
   robots: List<Robot>,
   offers: List<Offer> = [],
   asking: Int? = none,
+  rule: Rule? = none,
   kept: Int = 0,
 }
 
@@ -71,27 +72,43 @@ fn robot_offer(robot: Robot, before: [Offer]) -> Offer {
   }
 }
 
-fn follow(formula: Formula, rivals: [Offer]) -> Int {
-  watched = match formula.watch {
+fn watched_price(watch: Watch, rivals: [Offer]) -> Int? {
+  match watch {
     :nobody => none
     :cheapest => rivals.map(offer => offer.price).min()
     :dearest => rivals.map(offer => offer.price).max()
     :rival(rival) => asked_by(rivals, rival)
   }
+}
 
-  base = watched else return formula.home.units
+fn follow(formula: Formula, rivals: [Offer]) -> Int {
+  base = watched_price(formula.watch, rivals) else return formula.home.units
   price = (i128(base) * formula.rate.units + 5000) / 10_000
   ceiling = formula.ceiling?.units else Int.max_value()
   if formula.floor.units <= price <= ceiling { Int(price) } else { formula.home.units }
 }
 
+fn Aisle.robot_offers(self) -> List<Offer> { @offers.filter(offer => offer.seller != :you) }
+
+fn Aisle.tomorrows_price(self) -> Int? {
+  rule = @rule else return @asking
+  base = watched_price(rule.watch, @robot_offers()) else panic("a robot lists every day")
+  price = (i128(base) * rule.rate.units + 5000) / 10_000
+  Int(price.clamp(rule.min?.units else 1, rule.max?.units else Int.max_value()))
+}
+
 fn Aisle.post(edit self) {
   var today = @robots.map(robot => robot_offer(robot, @offers))
-  if @asking is some(price) {
+  if @tomorrows_price() is some(price) {
     today.push(Offer { seller: :you, stars: 4, price, yesterday: asked_by(@offers, :you) })
   }
 
   @offers = today
+}
+
+fn Aisle.ask(edit self, cents: Int?) {
+  @asking = cents
+  @rule = none
 }
 
 fn Model.has(self, seller: Seller, good: Good) -> Int { @stock[Int(seller)][Int(good)] }
@@ -125,8 +142,12 @@ fn Model.obey(edit self, command: Command) {
         @add(robot, total, good, -count)
       }
     }
-    :price(good, price) => @aisles[Int(good)].asking = price.units
-    :unlist(good) => @aisles[Int(good)].asking = none
+    :price(good, price) => @aisles[Int(good)].ask(price.units)
+    :rule(good, rule) => {
+      edit aisle = @aisles[Int(good)]
+      if watched_price(rule.watch, aisle.robot_offers()) is not none { aisle.rule = rule }
+    }
+    :unlist(good) => @aisles[Int(good)].ask(none)
     :keep(good, level) => @aisles[Int(good)].kept = level
     :study(topic) => {
       if topic is :robot(robot) and @aisle_of(robot) is none { return }
@@ -338,6 +359,8 @@ fn play_both(seed: Int, evening: fn(edit Rng, Game) -> List<Command>) -> Model {
       expect Seller.all.map(seller => game.ledger.cash(seller).units) == model.cash
       expect Seller.all.map(seller => Good.all.map(good => Int(game.ledger.stock(seller, good))))
         == model.stock
+      expect Good.all.map(good => game.price(good)?.units)
+        == model.aisles.map(aisle => aisle.tomorrows_price())
       if command is :next(days) { model.check_days(reply, tomorrow, days) }
     }
   }

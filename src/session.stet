@@ -1,6 +1,7 @@
 // Answers each line that the player types. It uses no ports, so a test can play a whole season.
 import ./commands { Command, Mistake }
 import ./game { Count, Game, Refusal, Topic, fee, prize_price, season_days }
+import ./goods { Good }
 import ./market { Market }
 import ./money { dollars }
 import ./report
@@ -30,7 +31,11 @@ fn help() -> Text {
     buy 10 pencils      buy from the wholesaler
     buy 10 from ROBOT   buy a robot's stock, at its price on the board
     price pencil 2.40   list at this price from tomorrow, until you change it
-    unlist pencil       take your listing down
+    price pencil 0.95 x cheapest
+                        list each day at 0.95 times a robot's price of the day before:
+                        the cheapest, the dearest, or one that you name. The rate is from
+                        0.01 to 100. Add min 1.00, max 3.00 or both to hold it in bounds
+    unlist pencil       take your listing down, and end its rule
     keep 7 pencils      top up to 7 from the wholesaler as each day begins; 0 ends it
     study pencil        pay {dollars(fee(:good(:pencil)))} for a good's whole price history
     study ROBOT         pay {dollars(fee(:robot(:acme)))} to set a robot's prices against its rivals'
@@ -93,13 +98,13 @@ fn obey(edit game: Game, command: Command) -> Reply {
     }
     :price(good, price) => {
       game.set_price(good, price)
-      warning = if game.ledger.stock(:you, good) == 0 and game.level(good) == 0 {
-        " You have none, so you'll buy one for each order."
-      } else {
-        ""
-      }
-
-      say("Your {good.plural} will be listed at {dollars(price)}.{warning}")
+      say("Your {good.plural} will be listed at {dollars(price)}.{stock_warning(game, good)}")
+    }
+    :rule(good, rule) => {
+      game.set_rule(good, rule)
+      price = game.price(good) else panic("a rule that's set has a robot to follow")
+      listed = "Your {good.plural} will be listed at {dollars(price)} tomorrow, by your rule."
+      say(listed + stock_warning(game, good))
     }
     :unlist(good) => {
       game.set_price(good, none)
@@ -116,6 +121,11 @@ fn obey(edit game: Game, command: Command) -> Reply {
     :help => say(help())
     :quit => close(game)
   }
+}
+
+fn stock_warning(game: Game, good: Good) -> Str {
+  if game.ledger.stock(:you, good) > 0 or game.level(good) > 0 { return "" }
+  " You have none, so you'll buy one for each order."
 }
 
 fn cash_left(game: Game) -> Text { "You have {dollars(game.cash())}." }
@@ -166,5 +176,7 @@ fn explain(refusal: Refusal) -> Text {
     :fee_too_dear(price) => "That study costs {dollars(price)}, which is more than you have."
     :short_of_stock(robot, stock) => "{robot.title} has {stock.with_commas()} in stock."
     :not_trading(seller) => "There's no robot called {seller.title} this season."
+    :nothing_to_follow(good) =>
+      "Your rule has to follow a robot that sells {good.plural}. Type look to see their names."
   }
 }

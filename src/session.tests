@@ -1,5 +1,5 @@
-import ./goods
-import ./money { Cash }
+import ./market { price_of }
+import ./money { Cash, Price }
 
 test "a line that's refused is explained, and changes nothing" {
   (line, answer) = each(
@@ -66,7 +66,7 @@ test "the formulas are told only in the last reply" (seed: Int, quits_early: Boo
 
 test "a good that's typed in place of a robot isn't said not to be a good" {
   var game = Game(1)
-  good = each(goods.Good.all)
+  good = each(Good.all)
   expect respond(edit game, "buy 1 from {each(good.name, good.plural)}").text
     == "That isn't a robot. Type look to see their names.\n"
 }
@@ -226,4 +226,105 @@ test "there's no warning that I have none of a good that I keep" {
   expect reply_after(["keep 1 ruler", "price ruler 3"]) == "Your rulers will be listed at $3.00.\n"
   expect reply_after(["keep 1 ruler", "price eraser 3"]).contains("You have none")
   expect reply_after(["keep 1 ruler", "keep 0 rulers", "price ruler 3"]).contains("You have none")
+}
+
+test "a rule and a standing order run the stall for five days" {
+  var game = Game(1)
+  expect respond(edit game, "price pencil 0.95 x cheapest").text
+    == "Your pencils will be listed at $2.38 tomorrow, by your rule."
+      + " You have none, so you'll buy one for each order.\n"
+  _ = respond(edit game, "keep 7 pencils")
+  expect game.cash() == 20.00
+
+  reply = respond(edit game, "next 5").text
+  expect reply.count("=== Day") == 5 and reply.count("GOOD") == 1
+  for at, count in [7, 1, 4, 2, 5] {
+    expect reply.contains("=== Day {at + 1} ===\npencil: You restocked {count} for ")
+  }
+
+  expect reply.ends_with("""
+    Your stall: 4 pencils at $2.38.
+    Your pencils: 0.95 x cheapest, keep 7.
+    Evening of day 5 of 30. You have $46.20.
+
+    """)
+}
+
+fn my_prices(game: Game, good: Good) -> List<Price> {
+  game.market(good).history.filter_map(listings => price_of(listings, :you))
+}
+
+test "a rule is held at its bounds" {
+  var game = Game(1), reply = ""
+  for line in ["price stapler 0.95 x cheapest max 9 min 3", "keep 7 staplers", "next 4"] {
+    reply = respond(edit game, line).text
+  }
+
+  expect my_prices(game, :stapler) == [3.00, 3.00, 9.00, 3.00]
+  expect game.ledger.stock(:you, :stapler) == 4 and game.cash() == 36.00
+  expect reply.contains("\nYour staplers: 0.95 x cheapest, min $3.00, max $9.00, keep 7.\n")
+}
+
+test "the rule on losses treats my rule's price like one that I typed" {
+  last = each("next 5", "next 1")
+  reply = reply_after(["price pencil 2.50", "next", "price pencil 0.4 x Tally", last])
+  expect news_about_me(reply) == [
+    "pencil: You sold 1 pencil at $1.00, had none, and paid Tally $2.50 for it!",
+    "pencil: You canceled 6 orders: Tally wanted $2.50, and you had already taken today's loss.",
+  ]
+  expect reply.contains("\nStopped after 1 of 5 days.\nGOOD") == (last == "next 5")
+  expect reply.contains("Stopped") == (last == "next 5")
+  expect reply.ends_with("Evening of day 2 of 30. You have $18.50.\n")
+}
+
+test "the board gives a rule's price for tomorrow, and just the parts that I set" {
+  expect reply_after([
+    "price ruler 2 x Foolscap min 1",
+    "keep 2 erasers",
+    "price pencil 100 x dearest max 5,000",
+    "next 2",
+    "look",
+  ])
+    .contains("""
+      Your stall: 0 pencils at $5,000.00, 2 erasers unlisted, 0 rulers at $24.50.
+      Your pencils: 100 x dearest, max $5,000.00.
+      Your erasers: keep 2.
+      Your rulers: 2 x Foolscap, min $1.00.
+      Evening of day 2
+      """)
+}
+
+test "a rule ends with another price or an unlist, and leaves the standing order" {
+  (line, stall) = each(("price pencil 3", "0 pencils at $3.00"), ("unlist pencil", "empty"))
+  expect reply_after(["keep 7 pencils", "price pencil 2 x Tally"])
+    == "Your pencils will be listed at $5.00 tomorrow, by your rule.\n"
+  expect reply_after(["keep 7 pencils", "price pencil 2 x Tally", line, "look"])
+    .contains("Your stall: {stall}.\nYour pencils: keep 7.\n")
+}
+
+test "a bad rule, standing order or run of days is refused with advice, and changes nothing" {
+  no_robot = "Your rule has to follow a robot that sells pencils. Type look to see their names."
+  (line, advice) = each(
+    ("price pencil 1 x Foolscap", no_robot),
+    ("price pencil 1 x you", no_robot),
+    ("price pencil 1 x Quill", no_robot),
+    ("price pencil 0 x Tally", Mistake.bad_rate.advice),
+    ("price pencil 100.0001 x Tally", Mistake.bad_rate.advice),
+    ("price pencil 0.99999 x Tally", Mistake.bad_rate.advice),
+    ("price pencil 1 x Tally min 3 max 2.99", Mistake.crossed_bounds.advice),
+    ("price pencil 1 x Tally min 1 min 2", Mistake.rule_usage.advice),
+    ("keep -1 pencils", Mistake.keep_usage.advice),
+    ("keep pencils", Mistake.keep_usage.advice),
+    ("next 0", Mistake.bad_days.advice),
+  )
+  var game = Game(1)
+  _ = respond(edit game, "price pencil 0.95 x cheapest")
+  if each(false, true) { _ = respond(edit game, "next") }  // Then I'm on the board too.
+  (before, board) = (copy game, respond(edit game, "look"))
+  expect respond(edit game, line) == Reply { text: "{advice}\n" }
+  expect game == before and respond(edit game, "look") == board
+}
+
+test "the help has the commands that run the stall" {
+  expect help().contains(each("0.95 x cheapest", "min 1.00", "max 3.00", "keep 7", "next 5"))
 }

@@ -27,7 +27,7 @@ pub fn robot_ratios(market: Market, robot: Seller) -> Text {
     sellers_in(market.history[first - 1..market.history.size - 1]).filter(seller => seller != robot)
   suspects = rivals.map(rival => Watch.rival(rival)) + [Watch.cheapest, Watch.dearest]
 
-  var rows: List<List<Text>> = [["DAY", "PRICE"] + suspects.map(heading)]
+  var rows: List<List<Text>> = [["DAY", "PRICE"] + suspects.map(suspect => suspect.title())]
   for position in first..market.history.size {
     price = price_of(market.history[position], robot) else panic("a robot lists every day")
     ratios = suspects.map(suspect => {
@@ -45,15 +45,6 @@ pub fn robot_ratios(market: Market, robot: Seller) -> Text {
 // In the order of their names, which says nothing about their formulas.
 fn sellers_in(days: [List<Listing>]) -> List<Seller> {
   Seller.all.filter(seller => days.any(listings => price_of(listings, seller) is not none))
-}
-
-fn heading(suspect: Watch) -> Text {
-  match suspect {
-    :rival(rival) => rival.title
-    :cheapest => "cheapest"
-    :dearest => "dearest"
-    :nobody => "nobody"
-  }
 }
 
 fn right_aligned(rows: [List<Text>]) -> Text {
