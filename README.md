@@ -40,6 +40,8 @@ a rule that follows a crash can make you take a loss. Rules and standing orders 
 and the board lists them.
 
 The closing report reveals every formula, and traces each bubble through its loop to its start.
+A price that your rule worked out counts as copied, so you can build a loop of your own. One that you
+typed, or that was held at a bound, is a start.
 
 ## What's proved
 **Prices**

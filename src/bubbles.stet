@@ -66,7 +66,7 @@ pub fn Bubble.lap(self) -> [Link]? {
   lap_of(try @trails.max_by(trail => (lap_of(trail) is not none, trail[0].price.units)))
 }
 
-// The newest stretch that begins and ends with the same robot.
+// The newest stretch that begins and ends with the same seller.
 fn lap_of(trail: [Link]) -> [Link]? {
   claim match result {
     some(lap) => is_lap_of(lap, trail)

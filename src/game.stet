@@ -268,7 +268,7 @@ pub fn Game.play_day(edit self) -> List<Trading> {
 
   // Each market posts once, by the formulas that it has always had, and lists the player's price.
   claim every at, market in @markets {
-    market.is_day_after((old @markets)[at])
+    market.is_day_after((old @markets)[at], (old self).asking(market.good))
       and price_of(market.latest(), :you) == (old self).price(market.good)
   }
 

@@ -10,20 +10,29 @@ pub data Shop { seller: Seller, stars: Int, shelf: Size, starting_cash: Cash }
 pub data Robot { shop: Shop, formula: Formula }
 
 // Each day of `history` has the robots' listings in order, and then the player's if there was one.
+// `askings` has how the player priced on each of those days, since a rule may be changed later.
 pub type Market {
   pub readonly good: Good,
   robots: List<Robot>,
   pub readonly history: List<List<Listing>>,
+  askings: List<Asking?>,
 }
-  claim @history.size > 0
+  claim @history.size > 0 and @askings.size == @history.size
   // Every price that a robot has asked since it opened is its formula's answer to the day before.
   claim every day in 1..@history.size { obeys_formulas(@robots, @history[day - 1], @history[day]) }
+  // The player's price is the one that was typed, or the answer of that day's rule to the day
+  // before.
+  claim every day in 1..@history.size {
+    price_of(@history[day], :you) == price_after(@askings[day], @history[day - 1])
+  }
+
   // Nobody is listed twice, so a name picks out one price.
   claim are_told_apart(@robots)
   claim every listings in @history { lists_robots_then_player(@robots, listings) }
-  // A formula is fixed for good, and so is a price once it's posted.
+  // A formula is fixed for good, and so is a price once it's posted, and the rule behind it.
   claim every method { @good == old @good and @robots == old @robots }
   claim every method { (old @history).is_prefix_of(@history) }
+  claim every method { (old @askings).is_prefix_of(@askings) }
 
 fn are_told_apart(robots: [Robot]) -> Bool {
   every at, robot in robots {
@@ -53,7 +62,7 @@ pub fn Market.new(good: Good, take robots: List<Robot>) -> Market {
 
   var opening = List<Listing>()
   for robot in robots { opening.push(robot.listing_after(opening)) }
-  Market { good, robots, history: [opening] }
+  Market { good, robots, history: [opening], askings: [none] }
 }
 
 fn Robot.listing_after(self, yesterday: [Listing]) -> Listing {
@@ -69,29 +78,39 @@ pub fn Market.post(edit self, asking: Asking?) {
   claim @robots == old @robots
   claim @history.size == old @history.size + 1 and @history[..old @history.size] == old @history
   claim price_of(@latest(), :you) == price_after(asking, (old self).latest())
+  claim @askings == old @askings + [asking]
 
   var today = @robots.map(robot => robot.listing_after(@latest()))
   if price_after(asking, @latest()) is some(price) { today.push(Listing { seller: :you, price }) }
   @history.push(today)
+  @askings.push(asking)
 }
 
-// It's the same market with the same formulas, and has one more day of listings.
-pub spec fn Market.is_day_after(self, before: Market) -> Bool {
+// It's the same market with the same formulas, and has one more day, on which the player priced so.
+pub spec fn Market.is_day_after(self, before: Market, asking: Asking?) -> Bool {
   @good == before.good
     and @robots == before.robots
     and @history.size == before.history.size + 1
     and before.history.is_prefix_of(@history)
+    and @askings == before.askings + [asking]
 }
 
 // For the closing report alone.
 pub fn Market.revealed_robots(self) -> [Robot] { @robots }
 
-// The listing at this position is a robot's, which worked it out from `model` of the day before.
+// The listing at this position was worked out from `model` of the day before, by its robot's
+// formula or by the rule that the player had on that day.
 pub spec fn Market.is_copy(self, position: Int, listing: Listing, model: Listing) -> Bool {
-  0 < position < @history.size and any robot in @robots {
-    robot.shop.seller == listing.seller
-      and robot.formula.copies(listing.seller, @history[position - 1], model, listing.price)
-  }
+  0 < position < @history.size
+    and if listing.seller == :you {
+      @askings[position] is some(:rule(rule))
+        and rule.copies(@history[position - 1], model, listing.price)
+    } else {
+      any robot in @robots {
+        robot.shop.seller == listing.seller
+          and robot.formula.copies(listing.seller, @history[position - 1], model, listing.price)
+      }
+    }
 }
 
 // Why the seller asked what it did. This gives formulas away, so it's for the closing report alone.
@@ -110,6 +129,10 @@ pub fn Market.cause(self, position: Int, seller: Seller) -> Cause {
   }
 
   if position == 0 { return :chosen }
+  if seller == :you and @askings[position] is some(:rule(rule)) {
+    return rule.quote(@history[position - 1])?.cause else :chosen
+  }
+
   robot = @robots.first_where(robot => robot.shop.seller == seller) else return :chosen
   robot.formula.quote(seller, @history[position - 1]).cause
 }

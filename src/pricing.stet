@@ -124,6 +124,18 @@ fn Formula.allows(self, price: Usd) -> Bool {
   price >= @floor and not (@ceiling is some(ceiling) and price > ceiling)
 }
 
+// With no bounds of its own, a rule has the least and greatest prices that can be typed.
+spec fn Rule.least_cents(self) -> Int { @min?.units else 1 }
+
+spec fn Rule.most_cents(self) -> Int { @max?.units else Int.max_value() }
+
+// The rule was following `model`, and `price` is that one times its rate, and wasn't held.
+pub spec fn Rule.copies(self, yesterday: [Listing], model: Listing, price: Price) -> Bool {
+  watched(@watch, :you, yesterday) == model
+    and price.units == scaled_cents(model.price, @rate)
+    and @least_cents() <= price.units <= @most_cents()
+}
+
 // Returns none if the rule has no listing to follow.
 pub fn Rule.quote(self, yesterday: [Listing]) -> Quote? {
   model = try watched(@watch, :you, yesterday)

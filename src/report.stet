@@ -71,9 +71,9 @@ fn price_and_day(link: Link) -> Text { "{dollars(link.price)} on day {day_at(lin
 
 // As in "Nib copied Acme, who copied Nib".
 fn chain(links: [Link]) -> Text {
-  if links.size == 1 { return "{links[0].seller.title} copied nobody" }
-  models = links[1..].map(link => name_of(link.seller))
-  "{links[0].seller.title} copied {models.join(", who copied ")}"
+  names = links.map(link => name_of(link.seller))
+  if names.size == 1 { return "{names[0]} copied nobody" }
+  "{names[0]} copied {names[1..].join(", who copied ")}"
 }
 
 fn lap_gain(lap: [Link]) -> Text { ratio(lap[0].price, lap[lap.size - 1].price) }

@@ -1,6 +1,9 @@
-import random
+import random { Rng }
+import ./commands { Command }
 import ./goods { Good }
+import ./market { price_of }
 import ./money { Price }
+import ./pricing { Rule }
 import ./restless
 import ./session
 
@@ -99,12 +102,85 @@ test "a bubble starts with the first price that fed it, even if a later one made
     == ["Push to the peak: you asked $101.00 on day 26.", "No full loop: Foolscap copied you."]
 }
 
+fn ruler_bubbles_after(lines: [Str]) -> List<List<Text>> {
+  told_bubbles(market_lines(game_after(lines).market(:ruler)).join("\n"))
+}
+
+fn my_ruler_prices(game: Game) -> List<Price> {
+  game.market(:ruler).history.filter_map(listings => price_of(listings, :you))
+}
+
+test "a loop through my rule is told, whatever has become of the rule since" {
+  game = game_after(["price ruler 2 x Foolscap", "next 6", "price ruler 50", "next"])
+  expect my_ruler_prices(game) == [9.88, 9.88, 24.50, 24.50, 60.76, 60.76, 50.00]
+  expect closing_report(game).contains("You close with $26.22.")
+
+  since = each("price ruler 50", "unlist ruler", "price ruler 3 x Ream")
+  expect ruler_bubbles_after(["price ruler 2 x Foolscap", "next 6", since, "next"]) == [
+    [
+      "Bubble: Foolscap reached $75.34 on day 6. It lasted to the close.",
+      "Start: Ream asked $3.98 on day -1.",
+      "Loop: Foolscap copied you, who copied Foolscap, x2.480 every 2 days.",
+    ],
+  ]
+}
+
+test "a price that's held at a bound is a start" {
+  bound = each("100 x Foolscap max 100", "0.01 x Foolscap min 100")
+  expect my_ruler_prices(game_after(["price ruler {bound}", "next 3"])) == [100.00, 100.00, 100.00]
+  expect ruler_bubbles_after(["price ruler {bound}", "next 3"]) == [
+    [
+      "Bubble: Foolscap reached $124.00 on day 2. It lasted to the close.",
+      "Start: you asked $100.00 on day 1.",
+      "No full loop: Foolscap copied you.",
+    ],
+  ]
+}
+
+test "a price that's exactly on a bound was copied" {
+  told = ruler_bubbles_after(["price ruler 10 x Ream {each("min", "max")} 39.80", "next 2"])
+  expect told[0][1..]
+    == ["Start: Ream asked $3.98 on day 0.", "No full loop: Foolscap copied you, who copied Ream."]
+}
+
+test "a typed price isn't traced through a rule that I set later, though that gives the same" {
+  told = ruler_bubbles_after(["price ruler 39.80", "next", "price ruler 10 x Ream", "next"])
+  expect told[0][1..] == ["Start: you asked $39.80 on day 1.", "No full loop: Foolscap copied you."]
+}
+
+test "my rule's own prices don't make a bubble" {
+  expect ruler_bubbles_after(["price ruler 10 x Ream", "next"]).is_empty()
+}
+
+test "a loop may begin with me" {
+  trail: List<Link> = [
+    Link { position: 13, seller: :acme, price: 90.00 },
+    Link { position: 12, seller: :you, price: 45.00 },
+    Link { position: 11, seller: :nib, price: 5.00 },
+    Link { position: 10, seller: :you, price: 9.00 },
+  ]
+  expect bubble_lines(Bubble { trails: [trail] }, 20).last()
+    == "    Loop: you copied Nib, who copied you, x5.000 every 2 days."
+}
+
 // What follows works the bubbles out again from NOTES.md, with none of the game's code for that.
 
-// The listing that a robot copied, found by trying its formula on the day before.
-fn copied_by(market: Market, link: Link) -> Link? {
-  robot = try market.revealed_robots().first_where(robot => robot.shop.seller == link.seller)
-  formula = robot.formula
+// The player's rule for each position that had one, as noted by the test at the time.
+type Diary = Map<Int, Rule>
+
+// Within its bounds, a rule works as a formula does.
+fn formula_behind(market: Market, diary: Diary, link: Link) -> Formula? {
+  if link.seller != :you {
+    return market.revealed_robots().first_where(robot => robot.shop.seller == link.seller)?.formula
+  }
+
+  Rule { watch, rate, min, max } = try diary.get(link.position)
+  Formula { watch, rate, home: link.price, floor: min else 0.01, ceiling: max }
+}
+
+// The listing that a seller copied, found by trying its formula on the day before.
+fn copied_by(market: Market, diary: Diary, link: Link) -> Link? {
+  formula = try formula_behind(market, diary, link)
   rivals = (try market.history.get(link.position - 1)).filter(rival => rival.seller != link.seller)
   model = try match formula.watch {
     :nobody => none
@@ -124,7 +200,7 @@ fn copied_by(market: Market, link: Link) -> Link? {
 
 data Traced { links: List<Link>, start: Link }
 
-fn inflated_trails(market: Market) -> List<Traced> {
+fn inflated_trails(market: Market, diary: Diary) -> List<Traced> {
   var trails = List<Traced>()
   for position, listings in market.history {
     for listing in listings {
@@ -132,7 +208,7 @@ fn inflated_trails(market: Market) -> List<Traced> {
 
       var start = Link { position, seller: listing.seller, price: listing.price }
       var links: List<Link> = [start]
-      while copied_by(market, start) is some(model) {
+      while copied_by(market, diary, start) is some(model) {
         links.push(model)
         start = model
       }
@@ -153,11 +229,19 @@ fn bubble_key(trail: Traced, trails: [Traced]) -> (Bool, Int) {
   (is_yours, first)
 }
 
-test "the report has each formula, and just the bubbles that happened" (seed: Int) {
+// Plays a season, checks its report, and returns that.
+fn checked_report(seed: Int, evening: fn(edit Rng, Game) -> List<Command>) -> Text {
   var game = Game(seed), rng = random.new(seed), report = ""
+  var diaries = List.filled(Good.all.size, Map<Int, Rule>())
   while not game.is_over() {
-    for command in restless.evening(edit rng, game) {
+    first = game.markets[0].history.size
+    for command in evening(edit rng, game) {
       report = session.respond(edit game, restless.typed(command)).text
+    }
+
+    for good in Good.all {
+      some(:rule(rule)) = game.asking(good) else continue
+      for position in first..game.markets[0].history.size { diaries[Int(good)][position] = rule }
     }
   }
 
@@ -169,7 +253,7 @@ test "the report has each formula, and just the bubbles that happened" (seed: In
       expect section.contains("  {robot.shop.seller.title} {describe(robot.formula)}.\n")
     }
 
-    trails = inflated_trails(market)
+    trails = inflated_trails(market, diaries[Int(market.good)])
     groups = trails.group_by(trail => bubble_key(trail, trails))
     expect section.count("  Bubble: ") == groups.size
     expect section.contains("No bubbles.") == groups.is_empty()
@@ -181,6 +265,22 @@ test "the report has each formula, and just the bubbles that happened" (seed: In
       })
     }
   }
+
+  closing_report(game)
+}
+
+test "the report has each formula, and just the bubbles that happened" (seed: Int) {
+  _ = checked_report(seed, restless.evening)
+}
+
+test "it has just the bubbles that happened when my rules come and go" (seed: Int) {
+  _ = checked_report(seed, restless.automated_evening)
+}
+
+test "the first 40 such seasons have loops through me" {
+  reports = List.filled_by(40, seed => checked_report(seed, restless.automated_evening))
+  loops = reports.flat_map(report => told_bubbles(report).map(lines => lines[lines.size - 1]))
+  expect loops.count(line => line.starts_with("Loop: ") and line.contains("you")) >= 20
 }
 
 fn has_loop(trail: Traced) -> Bool {
@@ -223,7 +323,7 @@ test "each bubble is told in full, whatever the player lists" (seed: Int, good: 
 
   market = game.market(good)
   told = told_bubbles(market_lines(market).join("\n"))
-  trails = inflated_trails(market)
+  trails = inflated_trails(market, Map())
   for _, group in trails.group_by(trail => bubble_key(trail, trails)) {
     expect told.any(lines => is_told_by(lines, group, market.history.size))
   }
