@@ -154,7 +154,13 @@ test "until the report, nothing tells apart two seasons that differ only in thei
   daily: List<Text> = ["help", "look", "what", "buy 9 from acme", "buy 1 from vellum"]
   errand: Text =
     each("study pencil", "study acme", "study blotter", "study cursive", "buy 1 from acme")
-  listing = each("price stapler 20", "price pencil 30", "unlist pencil")
+  listing = each(
+    "price stapler 20",
+    "price pencil 30",
+    "unlist pencil",
+    "price ruler 1.5 x cheapest",
+    "keep 2 rulers",
+  )
   for _ in 1..season_days {
     for line in [errand, "buy 1 stapler", listing] + daily + ["next"] {
       expect session.respond(edit one, line) == session.respond(edit other, line)

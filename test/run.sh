@@ -18,6 +18,18 @@ expect_text 'pencil: You sold'
 } | "$PROGRAM" --seed 1 > out
 expect_text 'You close with $20.00'
 
+# The largest rate, standing order and run of days, on every good.
+{
+  for good in pencil eraser notebook ruler stapler; do
+    echo "price $good 100 x dearest min 92233720368547758.07"
+    echo "keep 9223372036854775807 $good"
+  done
+  echo 'next 9223372036854775807'
+} | "$PROGRAM" --seed 1 > out
+expect_text "pencil: You couldn't afford 9,223,372,036,854,775,767 more."
+expect_text 'Evening of day 30 of 30.'
+expect_text 'You close with $0.00'
+
 # A line of ten megabytes that isn't UTF-8.
 { head -c 10000000 /dev/zero | tr '\0' '\377'; printf '\nbuy 1 ruler\n'; } | "$PROGRAM" --seed 1 > out
 expect_text "I don't know that command."
