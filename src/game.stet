@@ -6,7 +6,7 @@ import ./market { Market, price_of }
 import ./money { Cash, Price }
 import ./pricing { Asking, Listing, Rule, price_after }
 import ./sellers { Seller }
-import ./trading { Stall, Visit, paid_cents, takings }
+import ./trading { Stall, Visit, is_loss_for, paid_cents, takings }
 
 pub const season_days = 30
 pub const starting_cash: Cash = 20.00
@@ -38,8 +38,8 @@ pub type Refusal =
 // An item that the player sold to a robot, which needed it for an order and took a loss on it.
 pub data Squeeze { day: Int, good: Good, robot: Seller, price: Price }
 
-// How many items a standing order bought, and how many more it lacked the cash for.
-pub data TopUp { bought: Int, short: Int }
+// What a standing order bought and paid, and how many more items it lacked the cash for.
+pub data TopUp { bought: Int, paid: Cash, short: Int }
 
 pub data Trading { good: Good, top_up: TopUp, visits: List<Visit> }
 
@@ -75,6 +75,11 @@ pub type Game {
   claim every method except [keep] { @levels == old @levels }
   claim every method except [set_price, set_rule] { @askings == old @askings }
 
+  // A rule always has a robot to follow, so it never leaves the player unlisted.
+  claim every at, market in @markets {
+    if @askings[at] is some(:rule(rule)) { can_follow(market, rule) }
+  }
+
   // A study stays paid for until the next day.
   claim every method except [play_day] {
     every paid in old @studied_today { @studied_today.has(paid) }
@@ -82,6 +87,14 @@ pub type Game {
 
 spec fn starting_cents(market: Market) -> Int {
   market.shops().sum(shop => shop.starting_cash.units)
+}
+
+spec fn can_follow(market: Market, rule: Rule) -> Bool {
+  match rule.watch {
+    :nobody => false
+    :cheapest | :dearest => market.shops().size > 0
+    :rival(robot) => has_shop(market, robot)
+  }
 }
 
 pub fn Game.new(seed: Int) -> Game {
@@ -114,7 +127,11 @@ pub fn Game.cash(self) -> Cash { @ledger.cash(:you) }
 pub fn Game.asking(self, good: Good) -> Asking? { @askings[Int(good)] }
 
 // What the player will be listed at tomorrow.
-pub fn Game.price(self, good: Good) -> Price? { price_after(@asking(good), @market(good).latest()) }
+pub fn Game.price(self, good: Good) -> Price? {
+  claim (result is none) == (@asking(good) is none)
+
+  price_after(@asking(good), @market(good).latest())
+}
 
 pub fn Game.level(self, good: Good) -> Level { @levels[Int(good)] }
 
@@ -128,6 +145,13 @@ pub fn Game.won_today(self) -> Bool { @prize_sale()?.day == @day }
 
 // Whether a run of days stops after the one that has just been played.
 pub fn Game.needs_attention(self, tradings: [Trading]) -> Bool {
+  claim result
+    == (@won_today() or any trading in tradings {
+      any visit in trading.visits {
+        is_loss_for(visit, :you) or any order in visit.canceled { order.seller == :you }
+      }
+    })
+
   @won_today() or tradings.any(trading => trading.visits.any(is_setback))
 }
 
@@ -167,6 +191,7 @@ pub fn Game.set_price(edit self, good: Good, price: Price?) {
 
 // The rule stands until the good's price is changed.
 pub fn Game.set_rule(edit self, good: Good, rule: Rule) {
+  claim succeeds == can_follow(@market(good), rule)
   claim if fails { identical(self, old self) }
   claim if succeeds { @asking(good) == Asking.rule(rule) }
   claim every each: Good { each == good or @asking(each) == (old self).asking(each) }
@@ -280,17 +305,34 @@ pub fn Game.play_day(edit self) -> List<Trading> {
   claim @cash().units
     == (old self).cash().units + result.sum(player_takings) - result.sum(top_up_cents)
 
+  // Each standing order in turn is filled from last night's cash, and none of today's takings.
+  claim every at, trading in result {
+    trading.top_up.fills(
+      (old self).level(trading.good) - (old @ledger).stock(:you, trading.good),
+      trading.good,
+      (old self).cash().units - result[..at].sum(top_up_cents),
+    )
+  }
+
   claim @studied_today.is_empty()
 
   @day += 1
   @studied_today.clear()
 
   // Every good is topped up first, so that none of today's takings can pay for that.
-  var top_ups = List<TopUp>()
-  for good in Good.all { top_ups.push(top_up(edit @ledger, good, @levels[Int(good)])) }
+  top_ups = top_up_all(edit @ledger, @levels)
 
   var tradings = List<Trading>()
-  for edit market in @markets {
+  for at, edit market in @markets {
+    invariant tradings.size == at and tradings.sum(top_up_cents) == top_ups[..at].sum(cost_cents)
+    invariant @ledger.cash(:you).units
+      == (old self).cash().units - top_ups.sum(cost_cents) + tradings.sum(player_takings)
+    invariant every earlier, done in tradings {
+      Int(done.good) == earlier
+        and done.top_up == top_ups[earlier]
+        and tradings[..earlier].sum(top_up_cents) == top_ups[..earlier].sum(cost_cents)
+    }
+
     good = market.good
     market.post(@askings[Int(good)])
     shoppers = cast.deal_shoppers(@seed, @day, good)
@@ -320,13 +362,63 @@ spec fn player_takings(trading: Trading) -> Int {
   trading.visits.sum(visit => takings(visit, :you))
 }
 
-spec fn top_up_cents(trading: Trading) -> Int { trading.top_up.bought * trading.good.cost.units }
+spec fn top_up_cents(trading: Trading) -> Int { trading.top_up.paid.units }
+
+// It bought no more than was missing or than the cash would pay for, and is only short of cash.
+spec fn TopUp.fills(self, missing: Int, good: Good, cash: Int) -> Bool {
+  left = cash - @paid.units
+  @paid.units == @bought * good.cost.units
+    and @short >= 0
+    and @bought + @short == max(missing, 0)
+    and left >= 0
+    and (@short == 0 or left < good.cost.units)
+}
+
+spec fn cost_cents(top_up: TopUp) -> Int { top_up.paid.units }
+
+// Fills the player's standing orders, in the board's order.
+fn top_up_all(edit ledger: Ledger, levels: [Level; Good.all.size]) -> List<TopUp> {
+  claim result.size == Good.all.size
+  claim ledger.invested == old ledger.invested
+  claim ledger.paid_by_shoppers == old ledger.paid_by_shoppers
+  claim ledger.cash(:you).units == (old ledger).cash(:you).units - result.sum(cost_cents)
+  claim every good: Good {
+    had = (old ledger).stock(:you, good)
+    cash = (old ledger).cash(:you).units - result[..Int(good)].sum(cost_cents)
+    result[Int(good)].fills(levels[Int(good)] - had, good, cash)
+      and ledger.stock(:you, good) == had + result[Int(good)].bought
+  }
+
+  var top_ups = List<TopUp>()
+  for at, good in Good.all {
+    invariant top_ups.size == at
+    invariant ledger.cash(:you).units == (old ledger).cash(:you).units - top_ups.sum(cost_cents)
+    invariant every each: Good {
+      had = (old ledger).stock(:you, each)
+      if Int(each) < at {
+        cash = (old ledger).cash(:you).units - top_ups[..Int(each)].sum(cost_cents)
+        top_ups[Int(each)].fills(levels[Int(each)] - had, each, cash)
+          and ledger.stock(:you, each) == had + top_ups[Int(each)].bought
+      } else {
+        ledger.stock(:you, each) == had
+      }
+    }
+
+    top_ups.push(top_up(edit ledger, good, levels[Int(good)]))
+  }
+
+  top_ups
+}
 
 fn top_up(edit ledger: Ledger, good: Good, level: Level) -> TopUp {
+  claim result.fills(level - (old ledger).stock(:you, good), good, (old ledger).cash(:you).units)
+  claim gained(old ledger, ledger, :you, -result.paid.units, good, result.bought)
+  claim every other: Seller { other == :you or is_untouched(old ledger, ledger, other) }
+
   wanted = max(level - ledger.stock(:you, good), 0)
   bought = min(wanted, ledger.affordable(:you, good.cost))
   ledger.buy_wholesale(:you, good, bought)
-  TopUp { bought, short: wanted - bought }
+  TopUp { bought, paid: good.cost * bought, short: wanted - bought }
 }
 
 pub fn stars_of(market: Market, seller: Seller) -> Int {

@@ -138,6 +138,21 @@ pub spec fn Rule.copies(self, yesterday: [Listing], model: Listing, price: Price
 
 // Returns none if the rule has no listing to follow.
 pub fn Rule.quote(self, yesterday: [Listing]) -> Quote? {
+  claim if result is some(quote) { @least_cents() <= quote.price.units <= @most_cents() }
+  claim match watched(@watch, :you, yesterday) {
+    none => result is none
+    some(model) => result is some(quote) and {
+      cents = scaled_cents(model.price, @rate)
+      if cents < @least_cents() {
+        quote.price.units == @least_cents() and quote.cause == :held
+      } else if cents > @most_cents() {
+        quote.price.units == @most_cents() and quote.cause == :held
+      } else {
+        quote.price.units == cents and quote.cause == :copied(model.seller)
+      }
+    }
+  }
+
   model = try watched(@watch, :you, yesterday)
   lowest: Price = @min else 0.01
   highest: Price = @max else Price.units(Int.max_value())
@@ -152,6 +167,12 @@ pub fn Rule.quote(self, yesterday: [Listing]) -> Quote? {
 
 // The price that's listed on the day after these listings.
 pub fn price_after(asking: Asking?, yesterday: [Listing]) -> Price? {
+  claim match asking {
+    none => result is none
+    some(:fixed(price)) => result == price
+    some(:rule(rule)) => result == rule.quote(yesterday)?.price
+  }
+
   match try asking {
     :fixed(price) => price
     :rule(rule) => rule.quote(yesterday)?.price

@@ -134,7 +134,7 @@ pub fn news(game: Game, tradings: [Trading]) -> Text {
   var text = "\n=== Day {game.day} ===\n"
   for trading in tradings {
     good = trading.good
-    for line in top_up_stories(good, trading.top_up) + stories(good, trading.visits) {
+    for line in top_up_stories(trading.top_up) + stories(good, trading.visits) {
       text.add("{good.name}: {line}\n")
     }
   }
@@ -155,11 +155,11 @@ const prize_pencil = """
      '--'------------------------------------------'
   """
 
-fn top_up_stories(good: Good, top_up: TopUp) -> List<Text> {
-  TopUp { bought, short } = top_up
+fn top_up_stories(top_up: TopUp) -> List<Text> {
+  TopUp { bought, paid, short } = top_up
   var lines = List<Text>()
   if bought > 0 {
-    lines.push("You restocked {bought.with_commas()} for {dollars(good.cost * bought)}.")
+    lines.push("You restocked {bought.with_commas()} for {dollars(paid)}.")
   }
 
   if short > 0 {

@@ -147,6 +147,16 @@ fn study(edit game: Game, topic: Topic) -> Reply {
 }
 
 fn play_days(edit game: Game, days: Count) -> Reply {
+  // It never plays more days than were asked for, or goes on past one that needs the player.
+  claim old game.day < game.day <= old game.day + days
+  claim before Game.play_day(_) {
+    not Game.needs_attention returned true
+      and Game.needs_attention.calls.size == Game.play_day.calls.size
+  }
+
+  // Nothing else cuts it short, but the end of the season.
+  claim game.day == old game.day + days or game.is_over() or Game.needs_attention returned true
+
   var news = "", notice = ""
   for played in 1..=days {
     tradings = game.play_day()

@@ -123,7 +123,7 @@ spec fn losses(visits: [Visit], seller: Seller) -> Int {
   visits.count(visit => is_loss_for(visit, seller))
 }
 
-spec fn is_loss_for(visit: Visit, seller: Seller) -> Bool {
+pub spec fn is_loss_for(visit: Visit, seller: Seller) -> Bool {
   sale = visit.sale else return false
   sale.seller == seller and sale.sourced is some(real) and real.price > sale.price
 }
