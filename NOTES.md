@@ -43,9 +43,9 @@ None.
 - Each of your canceled orders gets the first of these reasons that was true: nobody had stock, the
   item cost more than you asked today or yesterday, you had already taken that good's loss for the
   day, or you lacked the cash. The last three name the seller and price of the item.
-- A good's orders with the same reason, seller and price share a line, and the lines are in the order
-  in which each first happened. Each order is judged alone, so several can be short of cash on one
-  day, though the rule on losses would have let you fill just one.
+- A good's orders with the same reason, seller and price share a line, and the lines are in the
+  order in which each first happened. Each order is judged alone, so several can be short of cash on
+  one day, though the rule on losses would have let you fill just one.
 - The only limit on your price is what can be counted, $92,233,720,368,547,758.07.
 - A price or a count may have commas, but only between thousands. A count has to fit in 64 bits.
   Zeros at the end of a price or a rate don't count as decimals, so 0.95000 is read as 0.95.
@@ -56,15 +56,15 @@ None.
   comes for any good. `unlist` leaves a standing order as it is.
 - A good's news begins with what you restocked, and then with how many more you couldn't afford.
 - `price` warns that you have none of a good, with a rule too, unless you keep that good.
-- `next 5` prints each day's news and the last day's board. It says `Stopped after 2 of 5 days.` only
-  if days were left of both the count and the season. A robot's loss or canceled order doesn't stop
-  it, and nor does falling short on a standing order.
+- `next 5` prints each day's news and the last day's board. It says `Stopped after 2 of 5 days.`
+  only if days were left of both the count and the season. A robot's loss or canceled order doesn't
+  stop it, and nor does falling short on a standing order.
 - The board gives tomorrow's price for a good with a rule, and a line for each good with a rule or a
   standing order, with just the parts that you set.
 - The board says CRASH when a price is a quarter of yesterday's or less.
 - A bubble is all the robots' prices above 20 times wholesale that trace back to the same start.
-  Starts on consecutive days count as one, but yours are kept apart from the robots'. The report gives
-  the earliest, and the one that led to the peak if that's later. It shows the loop behind the
+  Starts on consecutive days count as one, but yours are kept apart from the robots'. The report
+  gives the earliest, and the one that led to the peak if that's later. It shows the loop behind the
   highest price that has one.
 - A price that your rule worked out was copied, even one exactly on a bound, so trails and loops run
   through you, and a loop may begin with you. One that you typed, or that was held, is a start.

@@ -32,23 +32,28 @@ each good, such a seller will do that at a loss, paying up to what it asked *yes
 about where you want to be on the day that it crashes. An order that can't be filled is canceled,
 and the news counts yours and says why.
 
-A rule lists you at its rate times a robot's price of the day before, to the nearest cent. It follows
-`cheapest`, `dearest` or a robot of that good, as in `price ruler 2 x Foolscap`, and never your own
-listing. The rate is from 0.01 to 100, with four decimals at most. Add `min 1.00`, `max 3.00` or both,
-and a price outside them is held at the bound. Everyone treats the price like one that you typed, so
-a rule that follows a crash can make you take a loss. Rules and standing orders cost nothing to set,
-and the board lists them.
+A rule lists you at its rate times a robot's price of the day before, to the nearest cent. It
+follows `cheapest`, `dearest` or a robot of that good, as in `price ruler 2 x Foolscap`, and never
+your own listing. The rate is from 0.01 to 100, with four decimals at most. Add `min 1.00`, `max
+3.00` or both, and a price outside them is held at the bound. Everyone treats the price like one
+that you typed, so a rule that follows a crash can make you take a loss. Rules and standing orders
+cost nothing to set, and the board lists them.
 
-The closing report reveals every formula, and traces each bubble through its loop to its start.
-A price that your rule worked out counts as copied, so you can build a loop of your own. One that you
+The closing report reveals every formula, and traces each bubble through its loop to its start. A
+price that your rule worked out counts as copied, so you can build a loop of your own. One that you
 typed, or that was held at a bound, is a start.
 
 ## What's proved
 **Prices**
 - A robot's price on every day after its first is its formula applied to the listings of the day
   before, rounded to the nearest cent, or its reset price if that's out of its bounds.
-- No day's play or evening's command changes a formula or a past price. Each day lists every robot
-  once, and you at the price that you set, which no purchase, study or day's play changes.
+- Your rule's price is its rate times the price of the day before that it follows, which is never
+  your own, rounded as a robot's is. If that's outside its bounds, it's the bound that was passed.
+  Which of two tied robots it follows is only tested.
+- A rule is only set if it has a robot of that good to follow, and then it lists you every day.
+- No day's play or evening's command changes a formula, a past price or the rule behind one. Each
+  day lists every robot once, and you at the price that you typed or that your rule gives. No
+  purchase, study or day's play changes your typed prices, rules or standing orders.
 
 **Shopping**
 - Every sale is at that day's listed price, and within its shopper's budget. One who pays gets one
@@ -61,7 +66,8 @@ typed, or that was held at a bound, is a start.
 - An order is only canceled at a stall that can't deliver. Each stall within budget that a shopper
   would rather have bought from is recorded as one canceled order, with the first reason that was
   true at that moment and the real item that it would have had to buy. Cash is only blamed if more
-  would have filled the order. That none is recorded at a stall the shopper never tried is only tested.
+  would have filled the order. That none is recorded at a stall the shopper never tried is only
+  tested.
 - These rules are proved for the stars, shoppers and prices of yesterday that they're given. That
   the game gives them the right ones is only tested. So is that each shopper in turn is offered the
   stalls as they should then stand, since the choice is proved for one shopper at a time.
@@ -72,7 +78,11 @@ typed, or that was held at a bound, is a start.
 - Money is whole cents, and the sellers' cash always equals what they were dealt at the start, plus
   what shoppers paid, less what went on wholesale stock and studies. Nothing is added in mid-season.
 - A shopper's money goes to the stall that made the sale, less what that pays for a real item, and
-  no other seller's cash or stock moves. By day, your cash changes by just your share of the sales.
+  no other seller's cash or stock moves. By day, your cash changes by just your share of the sales,
+  less what your standing orders paid.
+- Each standing order in turn buys what's missing at the wholesale cost, as far as last night's cash
+  goes, and never with that day's takings. That the stock is there for the first shopper is only
+  tested.
 - Restocking only turns a robot's cash into stock at the wholesale cost, and fills its shelf unless
   the cash runs out.
 
@@ -81,11 +91,15 @@ typed, or that was held at a bound, is a start.
   cash isn't there, and otherwise you get the items at the listed or wholesale price.
 - A study costs its fee, and is then free for the rest of that evening alone. The fee pays for no
   other study, and no command works one out until it's paid for.
+- Setting a rule or a standing order moves no cash or stock.
+- `next` plays the days that you asked for, and fewer only if the season ends, or after a day on
+  which you took a loss, had an order canceled or first won the prize. It never plays on past one.
+  That it looks at the right day's orders, and spots the prize, is only tested.
 
 **What you're shown**
 - The board, the news and the studies read the same whatever the formulas and the robots' cash are,
-  given the same prices, stars, stock, sales and canceled orders. Other replies, such as help and
-  receipts, are only tested for that.
+  given the same prices, stars, stock, sales and canceled orders, and the same rules, standing
+  orders and top-ups of yours. Other replies, such as help and receipts, are only tested for that.
 - The two calls that reveal formulas are only made for the last reply, and nothing is played after.
 - Each row that's gathered for the board has a seller's price of today and of yesterday, and its own
   stock. Laying the rows out as text is only tested.
@@ -93,15 +107,18 @@ typed, or that was held at a bound, is a start.
   Gathering the day's orders, and wording and ordering their lines, is only tested.
 - Every robot's price above 20 times wholesale is put in a bubble, and no other price is.
 - In each such price's trail, every price was really listed, and was really copied from the next
-  one, a day earlier. It goes back to a price that wasn't copied from the day before.
+  one, a day earlier, by a robot's formula or by the rule that you had on that day. It goes back to
+  a price that wasn't copied from the day before, such as one that you typed or that was held.
 - A bubble's start is the earliest that its trails go back to. Its loop is a stretch of one of them
   that begins and ends with the same seller, and it has a loop if any of them does. Putting all that
   into words is only tested.
 
 ## What's only tested
 - Whole seasons of random play, against a plain model of the rules that's compared on everyone's
-  cash and stock, each day's printed board and the news of your canceled orders. That covers the
-  order of a day, the stars, that robots don't overstock, and which sales count as squeezes.
+  cash and stock, each printed board and the news of your canceled orders and top-ups. That covers
+  the order of a day, the stars, that robots don't overstock, and which sales count as squeezes.
+- That rules, standing orders and runs of days give every price, sale and cent that typing by hand
+  would. Random seasons are played both ways, and compared.
 - How inflated prices are divided into bubbles, each one's peak and end, and that the report prints
   them all.
 - Reading commands, and the wording and figures of all that's printed.
