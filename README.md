@@ -34,8 +34,8 @@ and the news counts yours and says why.
 
 A rule lists you at its rate times a robot's price of the day before, to the nearest cent. It
 follows `cheapest`, `dearest` or a robot of that good, as in `price ruler 2 x Foolscap`, and never
-your own listing. The rate is from 0.01 to 100, with four decimals at most. Add `min 1.00`, `max
-3.00` or both, and a price outside them is held at the bound. Everyone treats the price like one
+your own listing. The rate is from 0.01 to 100, with four decimals at most. Add `min 1.00`,
+`max 3.00` or both, and a price outside them is held at the bound. Everyone treats it like a price
 that you typed, so a rule that follows a crash can make you take a loss. Rules and standing orders
 cost nothing to set, and the board lists them.
 
