@@ -20,6 +20,8 @@ None.
 11. Every price, sale and cent comes out as if I had typed each purchase, price and `next` by hand.
 12. A loop that the report shows through me really happened, even if I've changed or dropped the
     rule since.
+13. A command with `all` is refused whole if any good would be. Otherwise it prints just what the
+    five commands would have, and leaves my stall and my cash as they would have.
 
 ## Other rules
 - A season is 30 days, the score is cash, and the prize is one pencil sold for $1,000,000 or more.
@@ -56,6 +58,9 @@ None.
   comes for any good. `unlist` leaves a standing order as it is.
 - A good's news begins with what you restocked, and then with how many more you couldn't afford.
 - `price` warns that you have none of a good, with a rule too, unless you keep that good.
+- The advice for a refused `all` is about the whole command, with the cash that you have now: how
+  many of each good you can afford, or what the studies that you haven't paid for today would cost.
+- `price all` with a rule that names a robot is always refused, since a robot sells just one good.
 - `next 5` prints each day's news and the last day's board. It says `Stopped after 2 of 5 days.`
   only if days were left of both the count and the season. A robot's loss or canceled order doesn't
   stop it, and nor does falling short on a standing order.
