@@ -50,7 +50,7 @@ test "every price, sale and cent comes out as if I had typed it all by hand" (se
 
           expect day_by_day == automated and without_restocking(news) == news_by_hand
         }
-        :rule(_, _) | :keep(_, _) => {}
+        :act(_, :rule(_) | :keep(_)) => {}
         else => _ = news_of(edit by_hand, restless.typed(command))
       }
 

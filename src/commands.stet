@@ -1,18 +1,17 @@
 // Reads a line that the player typed.
-import ./game { Count, Level, Topic }
+import ./game { Count, Level }
 import ./goods { Good }
 import ./money { Price, parse_price, plain_digits }
 import ./pricing { Rate, Rule, RuleRate, Watch, are_in_order }
 import ./sellers { Seller }
 
+// What the player can do about a good.
+pub type Action = buy(Count) | price(Price) | rule(Rule) | unlist | keep(Level) | study
+
 pub type Command =
-  | buy_wholesale(Good, Count)
+  | act(Good, Action)
   | buy_from(Seller, Count)
-  | price(Good, Price)
-  | rule(Good, Rule)
-  | unlist(Good)
-  | keep(Good, Level)
-  | study(Topic)
+  | study_robot(Seller)
   | next(days: Count)
   | look
   | help
@@ -43,16 +42,16 @@ pub fn parse(line: Str) -> Command {
   words = lowered.words().list()
   match words {
     ["buy", count, "from", robot] => :buy_from(parse_robot(robot), parse_count(count))
-    ["buy", count, good] if count[0].is_digit() =>
-      :buy_wholesale(parse_good(good), parse_count(count))
+    ["buy", count, good] if count[0].is_digit() => :act(parse_good(good), :buy(parse_count(count)))
     ["buy", ..] => fail Mistake.buy_usage
-    ["price", good, price] => :price(parse_good(good), parse_amount(price))
-    ["price", good, _, "x", ..] => :rule(parse_good(good), parse_rule(words[2..]))
-    ["unlist", good] => :unlist(parse_good(good))
+    ["price", good, price] => :act(parse_good(good), :price(parse_amount(price)))
+    ["price", good, _, "x", ..] => :act(parse_good(good), :rule(parse_rule(words[2..])))
+    ["unlist", good] => :act(parse_good(good), :unlist)
     ["price" | "unlist", ..] => fail Mistake.price_usage
-    ["keep", level, good] if level[0].is_digit() => :keep(parse_good(good), parse_level(level))
+    ["keep", level, good] if level[0].is_digit() =>
+      :act(parse_good(good), :keep(parse_level(level)))
     ["keep", ..] => fail Mistake.keep_usage
-    ["study", name] => :study(parse_topic(name))
+    ["study", name] => parse_study(name)
     ["study", ..] => fail Mistake.study_usage
     ["next" | "n"] => :next(1)
     ["next" | "n", days] => :next(read_count(days) else fail Mistake.bad_days)
@@ -72,9 +71,9 @@ fn parse_good(word: Str) -> Good { find_good(word) else fail Mistake.unknown_goo
 
 fn parse_robot(word: Str) -> Seller { Seller.from_name(word) else fail Mistake.unknown_robot }
 
-fn parse_topic(word: Str) -> Topic {
-  if find_good(word) is some(good) { return :good(good) }
-  :robot(Seller.from_name(word) else fail Mistake.unknown_name)
+fn parse_study(word: Str) -> Command {
+  if find_good(word) is some(good) { return :act(good, :study) }
+  :study_robot(Seller.from_name(word) else fail Mistake.unknown_name)
 }
 
 fn read_count(word: Str) -> Count? { Count.of(try plain_digits(word)?.to_int()) }

@@ -1,27 +1,28 @@
 test "each command is read, in any case and spacing" {
-  expect parse("buy 10 pencils") == :buy_wholesale(:pencil, 10)
+  expect parse("buy 10 pencils") == :act(:pencil, :buy(10))
   expect parse("  Buy 3  from NIB ") == :buy_from(:nib, 3)
-  expect parse("price eraser $1,000.50") == :price(:eraser, 1000.50)
-  expect parse("unlist rulers") == :unlist(:ruler)
-  expect parse("keep 7 pencils") == :keep(:pencil, 7) and parse("Keep 0 ruler") == :keep(:ruler, 0)
+  expect parse("price eraser $1,000.50") == :act(:eraser, :price(1000.50))
+  expect parse("unlist rulers") == :act(:ruler, :unlist)
+  expect parse("keep 7 pencils") == :act(:pencil, :keep(7))
+  expect parse("Keep 0 ruler") == :act(:ruler, :keep(0))
   expect parse(each("next", "n")) == :next(1)
   expect parse(each("next 5", "N 5")) == :next(5)
   expect parse(each("look", "l")) == :look
   expect parse(each("help", "?")) == :help
-  expect parse("study pencils") == :study(:good(:pencil))
-  expect parse("study Nib") == :study(:robot(:nib))
+  expect parse("study pencils") == :act(:pencil, :study)
+  expect parse("study Nib") == :study_robot(:nib)
   expect parse("quit") == :quit
 }
 
 test "a count may have a comma, as a price may" {
-  expect parse("buy 1,000 pencils") == :buy_wholesale(:pencil, 1000)
+  expect parse("buy 1,000 pencils") == :act(:pencil, :buy(1000))
 }
 
 test "any count can be typed as the game prints it, or without its commas" (count: Count) {
   typed = each(count.with_commas(), "{count}")
-  expect parse("buy {typed} pencils") == :buy_wholesale(:pencil, count)
+  expect parse("buy {typed} pencils") == :act(:pencil, :buy(count))
   expect parse("buy {typed} from nib") == :buy_from(:nib, count)
-  expect parse("keep {typed} pencils") == :keep(:pencil, count)
+  expect parse("keep {typed} pencils") == :act(:pencil, :keep(count))
   expect parse("next {typed}") == :next(count)
 }
 
@@ -55,14 +56,17 @@ test "a mistake in a standing order is named" {
 
 test "a rule is read with its bounds, in either order" {
   rule = Rule { watch: :cheapest, rate: 0.95 }
-  expect parse("price pencil 0.95 x cheapest") == :rule(:pencil, rule)
-  expect parse("price pencil 0.95 x cheapest min $1") == :rule(:pencil, Rule { ..rule, min: 1.00 })
-  expect parse("price pencil 0.95 x cheapest max 3") == :rule(:pencil, Rule { ..rule, max: 3.00 })
+  expect parse("price pencil 0.95 x cheapest") == :act(:pencil, :rule(rule))
+  expect parse("price pencil 0.95 x cheapest min $1")
+    == :act(:pencil, :rule(Rule { ..rule, min: 1.00 }))
+  expect parse("price pencil 0.95 x cheapest max 3")
+    == :act(:pencil, :rule(Rule { ..rule, max: 3.00 }))
   expect parse("price pencil 0.95 x cheapest {each("min 3 max 1,000", "max 1000 min 3.00")}")
-    == :rule(:pencil, Rule { ..rule, min: 3.00, max: 1000.00 })
-  expect parse("Price Rulers 100 X Nib") == :rule(:ruler, Rule { watch: :rival(:nib), rate: 100 })
+    == :act(:pencil, :rule(Rule { ..rule, min: 3.00, max: 1000.00 }))
+  expect parse("Price Rulers 100 X Nib")
+    == :act(:ruler, :rule(Rule { watch: :rival(:nib), rate: 100 }))
   expect parse("price ruler 0.01 x dearest min 2 max 2")
-    == :rule(:ruler, Rule { watch: :dearest, rate: 0.01, min: 2.00, max: 2.00 })
+    == :act(:ruler, :rule(Rule { watch: :dearest, rate: 0.01, min: 2.00, max: 2.00 }))
 }
 
 test "a mistake in a rule is named" {

@@ -21,8 +21,8 @@ pub fn automated_evening(edit rng: Rng, game: Game) -> List<Command> {
   for _ in 0..rng.below(5) {
     good = Good.all[rng.below(Good.all.size)]
     commands.push(match rng.below(3) {
-      0 => :keep(good, any_level(edit rng))
-      1 => :rule(good, any_rule(edit rng, game, good))
+      0 => :act(good, :keep(any_level(edit rng)))
+      1 => :act(good, :rule(any_rule(edit rng, game, good)))
       else => any_command(edit rng, game)
     })
   }
@@ -35,11 +35,11 @@ fn any_command(edit rng: Rng, game: Game) -> Command {
   rival = game.market(good).latest()[rng.below(3)]
   robot = if rng.below(10) == 0 { Seller.all[rng.below(Seller.all.size)] } else { rival.seller }
   match rng.below(20) {
-    0..=3 => :buy_wholesale(good, rng.between(1, 5))
+    0..=3 => :act(good, :buy(rng.between(1, 5)))
     4..=5 => :buy_from(robot, rng.between(1, 4))
-    6 => :study(if rng.below(2) == 0 { :good(good) } else { :robot(robot) })
-    7..=8 => :unlist(good)
-    else => :price(good, any_price(edit rng, good, rival))
+    6 => if rng.below(2) == 0 { :act(good, :study) } else { :study_robot(robot) }
+    7..=8 => :act(good, :unlist)
+    else => :act(good, :price(any_price(edit rng, good, rival)))
   }
 }
 
@@ -86,16 +86,16 @@ fn any_level(edit rng: Rng) -> Int {
 
 pub fn typed(command: Command) -> Text {
   match command {
-    :buy_wholesale(good, count) => "buy {count} {good.plural}"
+    :act(good, :buy(count)) => "buy {count} {good.plural}"
     :buy_from(robot, count) => "buy {count} from {robot.title}"
-    :price(good, price) => "price {good.name} {price}"
-    :rule(good, rule) => "price {good.name} {rule.rate} x {rule.watch.title()}"
+    :act(good, :price(price)) => "price {good.name} {price}"
+    :act(good, :rule(rule)) => "price {good.name} {rule.rate} x {rule.watch.title()}"
       + (rule.max.map(high => " max {high}") else "")
       + (rule.min.map(low => " min {low}") else "")
-    :unlist(good) => "unlist {good.name}"
-    :keep(good, level) => "keep {level} {good.plural}"
-    :study(:good(good)) => "study {good.name}"
-    :study(:robot(robot)) => "study {robot.title}"
+    :act(good, :unlist) => "unlist {good.name}"
+    :act(good, :keep(level)) => "keep {level} {good.plural}"
+    :act(good, :study) => "study {good.name}"
+    :study_robot(robot) => "study {robot.title}"
     :next(1) => "next"
     :next(days) => "next {days}"
     :look => "look"

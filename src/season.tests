@@ -2,7 +2,7 @@
 // the shoppers that were dealt, and shares no other code with the game. Keep it that way.
 import random { Rng }
 import ./cast
-import ./commands { Command }
+import ./commands { Action, Command }
 import ./game { Game, Squeeze, Topic }
 import ./goods { Good }
 import ./market { Robot }
@@ -131,9 +131,7 @@ fn Model.restock(edit self, aisle: Aisle) {
 fn Model.obey(edit self, command: Command) {
   cash = @cash[Int(Seller.you)]
   match command {
-    :buy_wholesale(good, count) => if good.cost.units * count <= cash {
-      @add(:you, -good.cost.units * count, good, count)
-    }
+    :act(good, action) => @act(good, action)
     :buy_from(robot, count) => if @aisle_of(robot) is some(aisle) {
       good = aisle.good
       total = (asked_by(aisle.offers, robot) else panic("a robot lists every day")) * count
@@ -142,26 +140,35 @@ fn Model.obey(edit self, command: Command) {
         @add(robot, total, good, -count)
       }
     }
-    :price(good, price) => @aisles[Int(good)].ask(price.units)
-    :rule(good, rule) => {
-      edit aisle = @aisles[Int(good)]
-      if watched_price(rule.watch, aisle.robot_offers()) is not none { aisle.rule = rule }
-    }
-    :unlist(good) => @aisles[Int(good)].ask(none)
-    :keep(good, level) => @aisles[Int(good)].kept = level
-    :study(topic) => {
-      if topic is :robot(robot) and @aisle_of(robot) is none { return }
-      fee = if topic is :good(_) { 200 } else { 300 }
-      if fee <= cash and not @studied.has(topic) {
-        @cash[Int(Seller.you)] -= fee
-        @studied.push(topic)
-      }
-    }
+    :study_robot(robot) => if @aisle_of(robot) is not none { @study(:robot(robot), 300) }
     :next(days) => for _ in 0..days {
       @play_day()
       if @day == 30 or @alarms.has(@day) { break }
     }
     :look | :help | :quit => {}
+  }
+}
+
+fn Model.act(edit self, good: Good, action: Action) {
+  match action {
+    :buy(count) => if good.cost.units * count <= @cash[Int(Seller.you)] {
+      @add(:you, -good.cost.units * count, good, count)
+    }
+    :price(price) => @aisles[Int(good)].ask(price.units)
+    :rule(rule) => {
+      edit aisle = @aisles[Int(good)]
+      if watched_price(rule.watch, aisle.robot_offers()) is not none { aisle.rule = rule }
+    }
+    :unlist => @aisles[Int(good)].ask(none)
+    :keep(level) => @aisles[Int(good)].kept = level
+    :study => @study(:good(good), 200)
+  }
+}
+
+fn Model.study(edit self, topic: Topic, fee: Int) {
+  if fee <= @cash[Int(Seller.you)] and not @studied.has(topic) {
+    @cash[Int(Seller.you)] -= fee
+    @studied.push(topic)
   }
 }
 

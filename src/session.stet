@@ -1,5 +1,5 @@
 // Answers each line that the player types. It uses no ports, so a test can play a whole season.
-import ./commands { Command, Mistake }
+import ./commands { Action, Command, Mistake }
 import ./game { Count, Game, Refusal, Topic, fee, prize_price, season_days }
 import ./goods { Good }
 import ./market { Market }
@@ -87,39 +87,46 @@ fn obey(edit game: Game, command: Command) -> Reply {
   claim if fails { identical(game, old game) }
 
   match command {
-    :buy_wholesale(good, count) => {
-      game.buy_wholesale(good, count)
-      say("Bought {good.counted(count)} for {dollars(good.cost * count)}. {cash_left(game)}")
-    }
+    :act(good, action) => act(edit game, good, action)
     :buy_from(robot, count) => {
       price = game.buy_from(robot, count)
       bought = game.good_of(robot).counted(count)
       say("Bought {bought} from {robot.title} for {dollars(price * count)}. {cash_left(game)}")
     }
-    :price(good, price) => {
+    :study_robot(robot) => study(edit game, :robot(robot))
+    :next(days) => play_days(edit game, days)
+    :look => Reply { text: screens.board(game) }
+    :help => say(help())
+    :quit => close(game)
+  }
+}
+
+fn act(edit game: Game, good: Good, action: Action) -> Reply {
+  match action {
+    :buy(count) => {
+      game.buy_wholesale(good, count)
+      say("Bought {good.counted(count)} for {dollars(good.cost * count)}. {cash_left(game)}")
+    }
+    :price(price) => {
       game.set_price(good, price)
       say("Your {good.plural} will be listed at {dollars(price)}.{stock_warning(game, good)}")
     }
-    :rule(good, rule) => {
+    :rule(rule) => {
       game.set_rule(good, rule)
       price = game.price(good) else panic("a rule that's set has a robot to follow")
       listed = "Your {good.plural} will be listed at {dollars(price)} tomorrow, by your rule."
       say(listed + stock_warning(game, good))
     }
-    :unlist(good) => {
+    :unlist => {
       game.set_price(good, none)
       say("Your {good.plural} won't be listed.")
     }
-    :keep(good, level) => {
+    :keep(level) => {
       game.keep(good, level)
       if level == 0 { return say("Your {good.plural} won't be topped up.") }
       say("Your {good.plural} will be topped up to {level.with_commas()} as each day begins.")
     }
-    :study(topic) => study(edit game, topic)
-    :next(days) => play_days(edit game, days)
-    :look => Reply { text: screens.board(game) }
-    :help => say(help())
-    :quit => close(game)
+    :study => study(edit game, :good(good))
   }
 }
 
