@@ -26,6 +26,11 @@ Each evening you see the day's listings, and type commands, one to a line.
 | `look`, `help` | Show the board, and the rules |
 | `quit` | Closes early, as the end of the input does |
 
+`all` may stand for a good in `buy`, `price`, `unlist`, `keep` and `study`, so `keep 7 all` and
+`price all 0.95 x cheapest` set up the whole stall. It carries the command out for each of the five
+goods in the board's order, so `buy 2 all` buys ten items. If any good would be refused, nothing is
+done. A later command for one good changes that good alone.
+
 Each shopper wants one item within budget, either the cheapest or the best rated. Anyone may list
 without stock, and then has to buy the cheapest real item on the board to deliver. Once a day for
 each good, such a seller will do that at a loss, paying up to what it asked *yesterday*. So think

@@ -10,6 +10,7 @@ pub type Action = buy(Count) | price(Price) | rule(Rule) | unlist | keep(Level) 
 
 pub type Command =
   | act(Good, Action)
+  | act_on_all(Action)
   | buy_from(Seller, Count)
   | study_robot(Seller)
   | next(days: Count)
@@ -42,15 +43,15 @@ pub fn parse(line: Str) -> Command {
   words = lowered.words().list()
   match words {
     ["buy", count, "from", robot] => :buy_from(parse_robot(robot), parse_count(count))
-    ["buy", count, good] if count[0].is_digit() => :act(parse_good(good), :buy(parse_count(count)))
+    ["buy", count, good] if count[0].is_digit() => parse_act(good, () => :buy(parse_count(count)))
     ["buy", ..] => fail Mistake.buy_usage
-    ["price", good, price] => :act(parse_good(good), :price(parse_amount(price)))
-    ["price", good, _, "x", ..] => :act(parse_good(good), :rule(parse_rule(words[2..])))
-    ["unlist", good] => :act(parse_good(good), :unlist)
+    ["price", good, price] => parse_act(good, () => :price(parse_amount(price)))
+    ["price", good, _, "x", ..] => parse_act(good, () => :rule(parse_rule(words[2..])))
+    ["unlist", good] => parse_act(good, () => :unlist)
     ["price" | "unlist", ..] => fail Mistake.price_usage
-    ["keep", level, good] if level[0].is_digit() =>
-      :act(parse_good(good), :keep(parse_level(level)))
+    ["keep", level, good] if level[0].is_digit() => parse_act(good, () => :keep(parse_level(level)))
     ["keep", ..] => fail Mistake.keep_usage
+    ["study", "all"] => :act_on_all(:study)
     ["study", name] => parse_study(name)
     ["study", ..] => fail Mistake.study_usage
     ["next" | "n"] => :next(1)
@@ -68,6 +69,11 @@ fn find_good(word: Str) -> Good? {
 }
 
 fn parse_good(word: Str) -> Good { find_good(word) else fail Mistake.unknown_good }
+
+// The action is read second, so that an unknown good is the first mistake to be named.
+fn parse_act(good: Str, parse_action: fn() -> Action fails Mistake) -> Command {
+  if good == "all" { :act_on_all(parse_action()) } else { :act(parse_good(good), parse_action()) }
+}
 
 fn parse_robot(word: Str) -> Seller { Seller.from_name(word) else fail Mistake.unknown_robot }
 

@@ -86,6 +86,23 @@ test "a mistake in a rule is named" {
   expect parse("price pony 1 x nib") fails :unknown_good
 }
 
+test "all is read in place of a good, in capitals or not" {
+  all = each("all", "ALL", "All")
+  expect parse("buy 2 {all}") == :act_on_all(:buy(2))
+  expect parse("price {all} 5") == :act_on_all(:price(5.00))
+  expect parse("price {all} 0.95 x cheapest max 3")
+    == :act_on_all(:rule(Rule { watch: :cheapest, rate: 0.95, max: 3.00 }))
+  expect parse("unlist {all}") == :act_on_all(:unlist)
+  expect parse("keep 7 {all}") == :act_on_all(:keep(7))
+  expect parse("study {all}") == :act_on_all(:study)
+}
+
+test "an unknown good is named before any other mistake" {
+  expect parse(
+    each("buy 0 pony", "price pony 0", "price pony 0 x nib", "keep 1.5 pony")
+  ) fails :unknown_good
+}
+
 test "the advice names every good" {
   expect Mistake.unknown_good.advice.contains(each(Good.all).name)
 }

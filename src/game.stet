@@ -34,6 +34,9 @@ pub type Refusal =
   | short_of_stock(robot: Seller, stock: Size)
   | not_trading(Seller)
   | nothing_to_follow(Good)
+  | all_too_dear(one_of_each: Price, affordable: Int)
+  | all_fees_too_dear(Cash)
+  | nothing_for_all_to_follow
 
 // An item that the player sold to a robot, which needed it for an order and took a loss on it.
 pub data Squeeze { day: Int, good: Good, robot: Seller, price: Price }
@@ -255,6 +258,11 @@ pub fn Game.buy_from(edit self, robot: Seller, count: Count) -> Price {
 
   @ledger.trade(:you, robot, good, count, price)
   price
+}
+
+// What a study would be charged now.
+pub fn Game.fee_due(self, topic: Topic) -> Cash {
+  if @studied_today.has(topic) { 0 } else { fee(topic) }
 }
 
 // Returns what was charged. Reading a study again on the same evening is free.

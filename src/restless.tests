@@ -1,7 +1,7 @@
 // A player who acts at random, for tests that need whole, busy seasons. It often matches a robot's
 // price, which makes ties, and lists very high, which makes bubbles and squeezes.
 import random { Rng }
-import ./commands { Command }
+import ./commands { Action, Command }
 import ./game { Game }
 import ./goods { Good }
 import ./money { Price }
@@ -86,20 +86,28 @@ fn any_level(edit rng: Rng) -> Int {
 
 pub fn typed(command: Command) -> Text {
   match command {
-    :act(good, :buy(count)) => "buy {count} {good.plural}"
+    :act(good, action) =>
+      typed_action(if action is :buy(_) | :keep(_) { good.plural } else { good.name }, action)
+    :act_on_all(action) => typed_action("all", action)
     :buy_from(robot, count) => "buy {count} from {robot.title}"
-    :act(good, :price(price)) => "price {good.name} {price}"
-    :act(good, :rule(rule)) => "price {good.name} {rule.rate} x {rule.watch.title()}"
-      + (rule.max.map(high => " max {high}") else "")
-      + (rule.min.map(low => " min {low}") else "")
-    :act(good, :unlist) => "unlist {good.name}"
-    :act(good, :keep(level)) => "keep {level} {good.plural}"
-    :act(good, :study) => "study {good.name}"
     :study_robot(robot) => "study {robot.title}"
     :next(1) => "next"
     :next(days) => "next {days}"
     :look => "look"
     :help => "help"
     :quit => "quit"
+  }
+}
+
+fn typed_action(goods: Str, action: Action) -> Text {
+  match action {
+    :buy(count) => "buy {count} {goods}"
+    :price(price) => "price {goods} {price}"
+    :rule(rule) => "price {goods} {rule.rate} x {rule.watch.title()}"
+      + (rule.max.map(high => " max {high}") else "")
+      + (rule.min.map(low => " min {low}") else "")
+    :unlist => "unlist {goods}"
+    :keep(level) => "keep {level} {goods}"
+    :study => "study {goods}"
   }
 }

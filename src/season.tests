@@ -131,7 +131,15 @@ fn Model.restock(edit self, aisle: Aisle) {
 fn Model.obey(edit self, command: Command) {
   cash = @cash[Int(Seller.you)]
   match command {
-    :act(good, action) => @act(good, action)
+    :act(good, action) => _ = @act(good, action)
+    :act_on_all(action) => {
+      var trial = copy self
+      for good in Good.all {
+        if not trial.act(good, action) { return }
+      }
+
+      self = trial
+    }
     :buy_from(robot, count) => if @aisle_of(robot) is some(aisle) {
       good = aisle.good
       total = (asked_by(aisle.offers, robot) else panic("a robot lists every day")) * count
@@ -140,7 +148,7 @@ fn Model.obey(edit self, command: Command) {
         @add(robot, total, good, -count)
       }
     }
-    :study_robot(robot) => if @aisle_of(robot) is not none { @study(:robot(robot), 300) }
+    :study_robot(robot) => if @aisle_of(robot) is not none { _ = @study(:robot(robot), 300) }
     :next(days) => for _ in 0..days {
       @play_day()
       if @day == 30 or @alarms.has(@day) { break }
@@ -149,27 +157,33 @@ fn Model.obey(edit self, command: Command) {
   }
 }
 
-fn Model.act(edit self, good: Good, action: Action) {
+// Returns false if it's refused.
+fn Model.act(edit self, good: Good, action: Action) -> Bool {
   match action {
-    :buy(count) => if good.cost.units * count <= @cash[Int(Seller.you)] {
+    :buy(count) => {
+      if good.cost.units * count > @cash[Int(Seller.you)] { return false }
       @add(:you, -good.cost.units * count, good, count)
     }
     :price(price) => @aisles[Int(good)].ask(price.units)
     :rule(rule) => {
       edit aisle = @aisles[Int(good)]
-      if watched_price(rule.watch, aisle.robot_offers()) is not none { aisle.rule = rule }
+      if watched_price(rule.watch, aisle.robot_offers()) is none { return false }
+      aisle.rule = rule
     }
     :unlist => @aisles[Int(good)].ask(none)
     :keep(level) => @aisles[Int(good)].kept = level
-    :study => @study(:good(good), 200)
+    :study => return @study(:good(good), 200)
   }
+
+  true
 }
 
-fn Model.study(edit self, topic: Topic, fee: Int) {
-  if fee <= @cash[Int(Seller.you)] and not @studied.has(topic) {
-    @cash[Int(Seller.you)] -= fee
-    @studied.push(topic)
-  }
+fn Model.study(edit self, topic: Topic, fee: Int) -> Bool {
+  if @studied.has(topic) { return true }
+  if fee > @cash[Int(Seller.you)] { return false }
+  @cash[Int(Seller.you)] -= fee
+  @studied.push(topic)
+  true
 }
 
 fn Model.aisle_of(self, seller: Seller) -> Aisle? {

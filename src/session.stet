@@ -3,7 +3,7 @@ import ./commands { Action, Command, Mistake }
 import ./game { Count, Game, Refusal, Topic, fee, prize_price, season_days }
 import ./goods { Good }
 import ./market { Market }
-import ./money { dollars }
+import ./money { Price, dollars }
 import ./report
 import ./screens
 import ./studies
@@ -44,6 +44,9 @@ fn help() -> Text {
                         canceled or win the prize
     look (or l)         show the board again
     quit                close early, and read the closing report
+
+    In place of a good you may write all, which does the same for each of the five:
+    keep 7 all, or price all 0.95 x cheapest.
 
     Robots see only yesterday's listings, yours included, and so do you.
     Each shopper wants one item within budget: the cheapest, or the best rated.
@@ -88,6 +91,7 @@ fn obey(edit game: Game, command: Command) -> Reply {
 
   match command {
     :act(good, action) => act(edit game, good, action)
+    :act_on_all(action) => act_on_all(edit game, action)
     :buy_from(robot, count) => {
       price = game.buy_from(robot, count)
       bought = game.good_of(robot).counted(count)
@@ -127,6 +131,34 @@ fn act(edit game: Game, good: Good, action: Action) -> Reply {
       say("Your {good.plural} will be topped up to {level.with_commas()} as each day begins.")
     }
     :study => study(edit game, :good(good))
+  }
+}
+
+fn act_on_all(edit game: Game, action: Action) -> Reply {
+  check_all(game, action)
+
+  var text = ""
+  for good in Good.all { text.add(act(edit game, good, action).text) }
+  Reply { text }
+}
+
+// Fails if any good would be refused in its turn. One good's own advice wouldn't do, since it would
+// go by the cash that's left after purchases that are never made.
+fn check_all(game: Game, action: Action) {
+  match action {
+    :buy(count) => {
+      one_of_each = Price(Good.all.sum(good => good.cost))
+      affordable = game.ledger.affordable(:you, one_of_each)
+      if count > affordable { fail Refusal.all_too_dear(one_of_each, affordable) }
+    }
+    :rule(rule) => if game.markets.any(market => rule.quote(market.latest()) is none) {
+      fail Refusal.nothing_for_all_to_follow
+    }
+    :study => {
+      fees = Good.all.sum(good => game.fee_due(:good(good)))
+      if fees > game.cash() { fail Refusal.all_fees_too_dear(fees) }
+    }
+    :price(_) | :unlist | :keep(_) => {}
   }
 }
 
@@ -195,5 +227,10 @@ fn explain(refusal: Refusal) -> Text {
     :not_trading(seller) => "There's no robot called {seller.title} this season."
     :nothing_to_follow(good) =>
       "Your rule has to follow a robot that sells {good.plural}. Type look to see their names."
+    :all_too_dear(one_of_each, affordable) => "At {dollars(one_of_each)} for one of each good, you can afford {affordable.with_commas()} of each."
+    :all_fees_too_dear(fees) =>
+      "Studying all the goods would cost {dollars(fees)}, which is more than you have."
+    :nothing_for_all_to_follow =>
+      "No robot sells every good, so a rule for all has to follow cheapest or dearest."
   }
 }

@@ -328,3 +328,116 @@ test "a bad rule, standing order or run of days is refused with advice, and chan
 test "the help has the commands that run the stall" {
   expect help().contains(each("0.95 x cheapest", "min 1.00", "max 3.00", "keep 7", "next 5"))
 }
+
+test "the help says that all may stand for a good" {
+  expect help().contains("In place of a good you may write all") and help().contains("keep 7 all")
+}
+
+test "a count with all is for each good" {
+  expect reply_after(["buy 2 all"]) == """
+    Bought 2 pencils for $1.00. You have $19.00.
+    Bought 2 erasers for $1.20. You have $17.80.
+    Bought 2 notebooks for $2.40. You have $15.40.
+    Bought 2 rulers for $1.80. You have $13.60.
+    Bought 2 staplers for $4.00. You have $9.60.
+
+    """
+}
+
+test "two commands with all set the whole stall running" {
+  expect reply_after(["keep 3 all", "price all 0.95 x cheapest"]) == """
+    Your pencils will be listed at $2.38 tomorrow, by your rule.
+    Your erasers will be listed at $11.82 tomorrow, by your rule.
+    Your notebooks will be listed at $116.64 tomorrow, by your rule.
+    Your rulers will be listed at $3.48 tomorrow, by your rule.
+    Your staplers will be listed at $1.00 tomorrow, by your rule.
+
+    """
+  expect reply_after(["keep 3 all", "price all 0.95 x cheapest", "next"]).ends_with("""
+    Your stall: 2 pencils at $2.38, 2 erasers at $2.06, 3 notebooks at $138.80, 0 rulers at $3.48, 0 staplers at $1.00.
+    Your pencils: 0.95 x cheapest, keep 3.
+    Your erasers: 0.95 x cheapest, keep 3.
+    Your notebooks: 0.95 x cheapest, keep 3.
+    Your rulers: 0.95 x cheapest, keep 3.
+    Your staplers: 0.95 x cheapest, keep 3.
+    Evening of day 1 of 30. You have $32.04.
+
+    """)
+}
+
+test "a rule for all has its bounds and its warning for each good" {
+  ending = "tomorrow, by your rule. You have none, so you'll buy one for each order."
+  expect reply_after(["PRICE ALL 1 x dearest min 5 max 200"]) == """
+    Your pencils will be listed at $174.62 {ending}
+    Your erasers will be listed at $22.21 {ending}
+    Your notebooks will be listed at $200.00 {ending}
+    Your rulers will be listed at $5.00 {ending}
+    Your staplers will be listed at $5.00 {ending}
+
+    """
+}
+
+test "studying all is the five price histories, each with its receipt" {
+  var game = Game(1), expected = ""
+  for at, cash in ["$18.00", "$16.00", "$14.00", "$12.00", "$10.00"] {
+    expected.add("{studies.price_history(game.markets[at])}That cost $2.00. You have {cash}.\n")
+  }
+
+  expect expected.starts_with("Every listing of pencils")
+  expect respond(edit game, "study all").text == expected
+}
+
+test "all isn't remembered as a group" {
+  var game = Game(1)
+  for line in ["keep 3 all", "price all 5", "price pencil 0.95 x Tally"] {
+    _ = respond(edit game, line)
+  }
+
+  expect respond(edit game, "look").text.contains(
+    "Your stall: 0 pencils at $2.38, 0 erasers at $5.00, 0 notebooks at $5.00, 0 rulers at $5.00,"
+      + " 0 staplers at $5.00.\nYour pencils: 0.95 x Tally, keep 3.\nYour erasers: keep 3.\n"
+  )
+
+  _ = respond(edit game, "unlist all")
+  kept = Good.all.map(good => "Your {good.plural}: keep 3.\n").join("")
+  expect respond(edit game, "look").text.contains("Your stall: empty.\n{kept}Evening")
+
+  _ = respond(edit game, "keep 0 all")
+  expect respond(edit game, "look").text.contains("Your stall: empty.\nEvening")
+}
+
+test "a command with all is refused whole, with one line of advice" {
+  too_dear = "At $5.20 for one of each good, you can afford 3 of each."
+  no_robot = "No robot sells every good, so a rule for all has to follow cheapest or dearest."
+  (line, advice) = each(
+    ("buy 0 all", Mistake.bad_count.advice),
+    ("price all 0 x cheapest", Mistake.bad_rate.advice),
+    ("keep all", Mistake.keep_usage.advice),
+    ("buy 2 from all", Mistake.unknown_robot.advice),
+    ("price pencil 1 x all", Mistake.unknown_watch.advice),
+    ("price all 1 x all", Mistake.unknown_watch.advice),
+    ("buy all pencils", Mistake.buy_usage.advice),
+    ("buy 4 all", too_dear),  // Only the staplers would be refused.
+    ("buy 9,223,372,036,854,775,807 all", too_dear),
+    ("price all 1 x Tally", no_robot),  // The pencils would go through.
+    ("price all 1 x you", no_robot),
+  )
+  var game = Game(1)
+  expect respond(edit game, line) == Reply { text: "{advice}\n" }
+  expect game == Game(1)
+}
+
+test "all may spend my last cent" {
+  expect reply_after(["buy 9 pencils", "buy 1 eraser", "buy 5 rulers", "buy 2 all"])
+    .ends_with("Bought 2 staplers for $4.00. You have $0.00.\n")
+  expect reply_after(["buy 5 staplers", "study all"])
+    .ends_with("That cost $2.00. You have $0.00.\n")
+}
+
+test "studying all only needs the cash for what I haven't paid for today" {
+  reply = reply_after(["study ruler", "buy 5 staplers", "study all"])
+  expect reply.count("That cost $2.00.") == 4 and reply.ends_with("You have $0.00.\n")
+  expect reply.contains("You've already paid for this today. You have $2.00.\n")
+  expect reply_after(["study ruler", "buy 21 pencils", "study all"])
+    == "Studying all the goods would cost $8.00, which is more than you have.\n"
+}
