@@ -1,6 +1,7 @@
 // Plays each season twice: once with rules, standing orders and runs of days, and once typing by
-// hand what those would have done.
+// hand what those would have done. Commands with `all` are typed out by hand too.
 import random
+import ./commands { Action }
 import ./game { Game }
 import ./goods { Good }
 import ./restless
@@ -60,4 +61,53 @@ test "every price, sale and cent comes out as if I had typed it all by hand" (se
 
   expect automated.markets.map(market => market.history)
     == by_hand.markets.map(market => market.history)
+}
+
+// Types the five commands, and returns their replies, or none if one of them is refused.
+fn type_for_each_good(edit game: Game, action: Action) -> Text? {
+  var replies = ""
+  for good in Good.all {
+    reply = session.respond(edit game, restless.typed(:act(good, action))).text
+    if ["you can afford", "more than you have", "has to follow"].any(sign => reply.contains(sign)) {
+      return none
+    }
+
+    replies.add(reply)
+  }
+
+  replies
+}
+
+// Plays a season. Returns each action that was tried on all, and whether it went through.
+fn checked_alls(seed: Int) -> List<(Action, Bool)> {
+  var game = Game(seed), rng = random.new(seed), outcomes = List<(Action, Bool)>()
+  while not game.is_over() {
+    for command in restless.evening_with_all(edit rng, game) {
+      before = copy game
+      reply = session.respond(edit game, restless.typed(command))
+      :act_on_all(action) = command else continue
+      var by_hand = copy before
+      replies = type_for_each_good(edit by_hand, action)
+      match replies {
+        some(text) => expect reply == session.Reply { text } and game == by_hand
+        none => expect reply.text.lines().size == 1 and not reply.is_last and game == before
+      }
+
+      outcomes.push((action, replies is not none))
+    }
+  }
+
+  outcomes
+}
+
+test "all does what the five commands would, or nothing if one would be refused" (seed: Int) {
+  _ = checked_alls(seed)
+}
+
+test "the first 100 such seasons have purchases, rules and studies that go both ways" {
+  went_through = each(true, false)
+  outcomes = List.filled_by(100, checked_alls).join([]).filter(outcome => outcome.1 == went_through)
+  expect outcomes.any(outcome => outcome.0 is :buy(_))
+  expect outcomes.any(outcome => outcome.0 is :rule(_))
+  expect outcomes.any(outcome => outcome.0 is :study)
 }

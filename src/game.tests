@@ -160,6 +160,7 @@ test "until the report, nothing tells apart two seasons that differ only in thei
     "unlist pencil",
     "price ruler 1.5 x cheapest",
     "keep 2 rulers",
+    "price all 1.5 x cheapest",
   )
   for _ in 1..season_days {
     for line in [errand, "buy 1 stapler", listing] + daily + ["next"] {

@@ -30,6 +30,16 @@ pub fn automated_evening(edit rng: Rng, game: Game) -> List<Command> {
   commands + [Command.next(rng.between(1, 6))]
 }
 
+// The same for a player who says `all` half of the time.
+pub fn evening_with_all(edit rng: Rng, game: Game) -> List<Command> {
+  var commands = automated_evening(edit rng, game)
+  for edit command in commands {
+    if command is :act(_, action) and rng.below(2) == 0 { command = :act_on_all(action) }
+  }
+
+  commands
+}
+
 fn any_command(edit rng: Rng, game: Game) -> Command {
   good = Good.all[rng.below(Good.all.size)]
   rival = game.market(good).latest()[rng.below(3)]

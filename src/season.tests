@@ -406,3 +406,7 @@ test "any other season goes as the model says" (seed: Int) { _ = play_both(seed,
 test "a season in which the stall runs itself goes as the model says" (seed: Int) {
   _ = play_both(seed, restless.automated_evening)
 }
+
+test "a season in which I say all goes as the model says" (seed: Int) {
+  _ = play_both(seed, restless.evening_with_all)
+}

@@ -30,6 +30,16 @@ expect_text "pencil: You couldn't afford 9,223,372,036,854,775,767 more."
 expect_text 'Evening of day 30 of 30.'
 expect_text 'You close with $0.00'
 
+# The largest of everything, with all.
+printf '%s\n' 'buy 9223372036854775807 all' 'price all 92233720368547758.07' 'next 29' 'study all' \
+  'price all 100 x dearest min 92233720368547758.07' 'keep 9223372036854775807 all' 'next' |
+  "$PROGRAM" --seed 1 > out
+expect_text 'At $5.20 for one of each good, you can afford 3 of each.'
+expect_text 'That cost $2.00. You have $10.00.'
+expect_text 'Your staplers will be listed at $92,233,720,368,547,758.07 tomorrow, by your rule.'
+expect_text "stapler: You couldn't afford 9,223,372,036,854,775,807 more."
+expect_text 'You close with $0.00'
+
 # A line of ten megabytes that isn't UTF-8.
 { head -c 10000000 /dev/zero | tr '\0' '\377'; printf '\nbuy 1 ruler\n'; } | "$PROGRAM" --seed 1 > out
 expect_text "I don't know that command."
