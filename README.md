@@ -97,6 +97,10 @@ typed, or that was held at a bound, is a start.
 - A study costs its fee, and is then free for the rest of that evening alone. The fee pays for no
   other study, and no command works one out until it's paid for.
 - Setting a rule or a standing order moves no cash or stock.
+- A command with `all` is refused just when the five goods together cost more than you have, or one
+  has no robot for the rule to follow. Otherwise each good's stock, price, standing order and study
+  end as its own command would leave them, and you pay the total of the five. That it prints their
+  five replies, in the board's order, is only tested.
 - `next` plays the days that you asked for, and fewer only if the season ends, or after a day on
   which you took a loss, had an order canceled or first won the prize. It never plays on past one.
   That it looks at the right day's orders, and spots the prize, is only tested.
@@ -124,6 +128,8 @@ typed, or that was held at a bound, is a start.
   the order of a day, the stars, that robots don't overstock, and which sales count as squeezes.
 - That rules, standing orders and runs of days give every price, sale and cent that typing by hand
   would. Random seasons are played both ways, and compared.
+- That a command with `all` prints what the five commands would, and leaves the whole game as they
+  would. Each one in a random season is also typed out, and compared.
 - How inflated prices are divided into bubbles, each one's peak and end, and that the report prints
   them all.
 - Reading commands, and the wording and figures of all that's printed.

@@ -92,7 +92,7 @@ spec fn starting_cents(market: Market) -> Int {
   market.shops().sum(shop => shop.starting_cash.units)
 }
 
-spec fn can_follow(market: Market, rule: Rule) -> Bool {
+pub spec fn can_follow(market: Market, rule: Rule) -> Bool {
   match rule.watch {
     :nobody => false
     :cheapest | :dearest => market.shops().size > 0
@@ -192,6 +192,12 @@ pub fn Game.set_price(edit self, good: Good, price: Price?) {
   @askings[Int(good)] = price.map(amount => Asking.fixed(amount))
 }
 
+pub fn Game.accepts_rule(self, good: Good, rule: Rule) -> Bool {
+  claim result == can_follow(@market(good), rule)
+
+  rule.quote(@market(good).latest()) is not none
+}
+
 // The rule stands until the good's price is changed.
 pub fn Game.set_rule(edit self, good: Good, rule: Rule) {
   claim succeeds == can_follow(@market(good), rule)
@@ -200,7 +206,7 @@ pub fn Game.set_rule(edit self, good: Good, rule: Rule) {
   claim every each: Good { each == good or @asking(each) == (old self).asking(each) }
   claim identical(@ledger, old @ledger)
 
-  if rule.quote(@market(good).latest()) is none { fail Refusal.nothing_to_follow(good) }
+  if not @accepts_rule(good, rule) { fail Refusal.nothing_to_follow(good) }
   @askings[Int(good)] = :rule(rule)
 }
 

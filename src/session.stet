@@ -1,6 +1,6 @@
 // Answers each line that the player types. It uses no ports, so a test can play a whole season.
 import ./commands { Action, Command, Mistake }
-import ./game { Count, Game, Refusal, Topic, fee, prize_price, season_days }
+import ./game { Count, Game, Refusal, Topic, can_follow, fee, prize_price, season_days }
 import ./goods { Good }
 import ./market { Market }
 import ./money { Price, dollars }
@@ -106,6 +106,16 @@ fn obey(edit game: Game, command: Command) -> Reply {
 }
 
 fn act(edit game: Game, good: Good, action: Action) -> Reply {
+  claim fails == is_too_much(old game, [good], action)
+  claim if fails { identical(game, old game) }
+  claim if succeeds {
+    is_done(old game, game, good, action)
+      and game.cash().units == (old game).cash().units - cost_cents(old game, good, action)
+  }
+
+  claim every other: Good { other == good or is_left_alone(old game, game, other) }
+  claim game.markets == old game.markets
+
   match action {
     :buy(count) => {
       game.buy_wholesale(good, count)
@@ -135,23 +145,92 @@ fn act(edit game: Game, good: Good, action: Action) -> Reply {
 }
 
 fn act_on_all(edit game: Game, action: Action) -> Reply {
+  // It's refused just when some good would be in its turn, and then nothing is done for any.
+  claim fails == is_too_much(old game, Good.all, action)
+  claim if fails { identical(game, old game) }
+
+  // Each good gets the whole of it, and the player pays for just that.
+  claim if succeeds {
+    every good: Good { is_done(old game, game, good, action) }
+  }
+
+  claim if succeeds {
+    game.cash().units == (old game).cash().units - total_cents(old game, Good.all, action)
+  }
+
   check_all(game, action)
 
   var text = ""
-  for good in Good.all { text.add(act(edit game, good, action).text) }
+  for at, good in Good.all {
+    invariant game.markets == old game.markets
+    invariant game.cash().units
+      == (old game).cash().units - total_cents(old game, Good.all[..at], action)
+    invariant every each: Good {
+      if Int(each) < at {
+        is_done(old game, game, each, action)
+      } else {
+        is_left_alone(old game, game, each)
+      }
+    }
+
+    text.add(act(edit game, good, action).text)
+  }
+
   Reply { text }
+}
+
+spec fn cost_cents(game: Game, good: Good, action: Action) -> Int {
+  match action {
+    :buy(count) => good.cost.units * count
+    :study => game.fee_due(:good(good)).units
+    else => 0
+  }
+}
+
+spec fn total_cents(game: Game, goods: [Good], action: Action) -> Int {
+  goods.sum(good => cost_cents(game, good, action))
+}
+
+// The goods together cost more than the player has, or one has no robot for the rule to follow.
+spec fn is_too_much(game: Game, goods: [Good], action: Action) -> Bool {
+  total_cents(game, goods, action) > game.cash().units
+    or (action is :rule(rule) and any good in goods { not can_follow(game.market(good), rule) })
+}
+
+spec fn is_left_alone(before: Game, after: Game, good: Good) -> Bool {
+  after.ledger.stock(:you, good) == before.ledger.stock(:you, good)
+    and after.level(good) == before.level(good)
+    and after.fee_due(:good(good)) == before.fee_due(:good(good))
+    and after.asking(good) == before.asking(good)
+}
+
+// The good's stock, price, standing order and study are as the action should leave them.
+spec fn is_done(before: Game, after: Game, good: Good, action: Action) -> Bool {
+  bought = if action is :buy(count) { count } else { 0 }
+  after.ledger.stock(:you, good) == before.ledger.stock(:you, good) + bought
+    and after.level(good) == (if action is :keep(level) { level } else { before.level(good) })
+    and after.fee_due(:good(good))
+      == (if action is :study { 0 } else { before.fee_due(:good(good)) })
+    and match action {
+      :price(price) => after.asking(good) is some(:fixed(asked)) and asked == price
+      :rule(rule) => after.asking(good) is some(:rule(asked)) and asked == rule
+      :unlist => after.asking(good) is none
+      else => after.asking(good) == before.asking(good)
+    }
 }
 
 // Fails if any good would be refused in its turn. One good's own advice wouldn't do, since it would
 // go by the cash that's left after purchases that are never made.
 fn check_all(game: Game, action: Action) {
+  claim fails == is_too_much(game, Good.all, action)
+
   match action {
     :buy(count) => {
       one_of_each = Price(Good.all.sum(good => good.cost))
       affordable = game.ledger.affordable(:you, one_of_each)
       if count > affordable { fail Refusal.all_too_dear(one_of_each, affordable) }
     }
-    :rule(rule) => if game.markets.any(market => rule.quote(market.latest()) is none) {
+    :rule(rule) => if Good.all.any(good => not game.accepts_rule(good, rule)) {
       fail Refusal.nothing_for_all_to_follow
     }
     :study => {
