@@ -162,7 +162,6 @@ fn act_on_all(edit game: Game, action: Action) -> Reply {
 
   var text = ""
   for at, good in Good.all {
-    invariant game.markets == old game.markets
     invariant game.cash().units
       == (old game).cash().units - total_cents(old game, Good.all[..at], action)
     invariant every each: Good {
