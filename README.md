@@ -49,12 +49,15 @@ price that your rule worked out counts as copied, so you can build a loop of you
 typed, or that was held at a bound, is a start.
 
 ## What's proved
+Two things are only tested throughout: that a line is taken as the command that you meant, and the
+words and figures that are printed. Below, your *rule* is a price such as `0.95 x cheapest`, and a
+*standing order* is a `keep`.
+
 **Prices**
 - A robot's price on every day after its first is its formula applied to the listings of the day
-  before, rounded to the nearest cent, or its reset price if that's out of its bounds.
-- Your rule's price is its rate times the price of the day before that it follows, which is never
-  your own, rounded as a robot's is. If that's outside its bounds, it's the bound that was passed.
-  Which of two tied robots it follows is only tested.
+  before, to the nearest cent. If that's too high or low for the robot, it resets to a fixed price.
+- Your rule's price is its rate times a robot's price of the day before, to the nearest cent, and is
+  held at your min or max if it would pass one. Which of two tied robots it follows is only tested.
 - A rule is only set if it has a robot of that good to follow, and then it lists you every day.
 - No day's play or evening's command changes a formula, a past price or the rule behind one. Each
   day lists every robot once, and you at the price that you typed or that your rule gives. No
@@ -63,19 +66,20 @@ typed, or that was held at a bound, is a start.
 **Shopping**
 - Every sale is at that day's listed price, and within its shopper's budget. One who pays gets one
   item, and nobody leaves without one if a stall has it in stock at a price that they can afford.
-- A shopper buys at the best stall that's within budget and can deliver. A tie in price goes to the
-  most stars, and a tie in stars to the lowest price.
+- Of the stalls that are within budget and can deliver, a shopper buys at the cheapest or at the one
+  with most stars, whichever they want. A tie in price goes by stars, and a tie in stars by price.
 - A seller without stock buys the cheapest real item, at its listed price, and a robot's before
   yours if they tie. It takes one loss a day on a good at most, and never pays more than the higher
   of its prices for today and yesterday.
 - An order is only canceled at a stall that can't deliver. Each stall within budget that a shopper
-  would rather have bought from is recorded as one canceled order, with the first reason that was
-  true at that moment and the real item that it would have had to buy. Cash is only blamed if more
-  would have filled the order. That none is recorded at a stall the shopper never tried is only
+  would rather have bought from counts as one canceled order. That no other stall does is only
   tested.
-- These rules are proved for the stars, shoppers and prices of yesterday that they're given. That
-  the game gives them the right ones is only tested. So is that each shopper in turn is offered the
-  stalls as they should then stand, since the choice is proved for one shopper at a time.
+- A canceled order gets the first reason that was true at that moment, of those in NOTES.md, and
+  names the real item that the stall would have had to buy, if there was one. Cash is only blamed if
+  more would have filled the order.
+- These rules are proved for the stalls and shoppers that they're given. It's only tested that the
+  right shoppers come, and that each is offered every stall on the board, with its right stars,
+  price of yesterday and losses so far.
 
 **Money and stock**
 - Every item delivered came from the wholesaler, and is never in two places. No seller hands over
@@ -88,14 +92,16 @@ typed, or that was held at a bound, is a start.
 - Each standing order in turn buys what's missing at the wholesale cost, as far as last night's cash
   goes, and never with that day's takings. That the stock is there for the first shopper is only
   tested.
-- Restocking only turns a robot's cash into stock at the wholesale cost, and fills its shelf unless
-  the cash runs out.
+- When a robot restocks, it pays the wholesale cost, and fills its shelf unless its cash runs out.
+  That robots restock every night, and that nothing else moves their cash or anyone's stock between
+  a day's steps, is only tested.
 
 **Commands**
-- A line that's refused changes nothing. A purchase is refused just when the robot, the stock or the
-  cash isn't there, and otherwise you get the items at the listed or wholesale price.
+- A line that's refused changes nothing, even a mistyped one.
+- A purchase is refused just when the robot, the stock or the cash isn't there. Otherwise you get
+  the items at the listed or wholesale price.
 - A study costs its fee, and is then free for the rest of that evening alone. The fee pays for no
-  other study, and no command works one out until it's paid for.
+  other study, and you can't see one until it's paid for.
 - Setting a rule or a standing order moves no cash or stock.
 - A command with `all` is refused just when the five goods together cost more than you have, or one
   has no robot for the rule to follow. Otherwise each good's stock, price, standing order and study
@@ -106,21 +112,21 @@ typed, or that was held at a bound, is a start.
   That it looks at the right day's orders, and spots the prize, is only tested.
 
 **What you're shown**
-- The board, the news and the studies read the same whatever the formulas and the robots' cash are,
-  given the same prices, stars, stock, sales and canceled orders, and the same rules, standing
-  orders and top-ups of yours. Other replies, such as help and receipts, are only tested for that.
-- The two calls that reveal formulas are only made for the last reply, and nothing is played after.
-- Each row that's gathered for the board has a seller's price of today and of yesterday, and its own
-  stock. Laying the rows out as text is only tested.
+- The board, the news and the studies tell you nothing of a robot's formula or cash beyond what
+  prices, stars, stock and the day's trading show. Other replies, such as help and receipts, are
+  only tested for that.
+- The formulas are only looked up for the reply that ends the season. Nothing is played after it.
+- Each row of the board is made from that seller's own stock, and its prices of today and yesterday.
 - Canceled orders with the same reason, seller and price are counted together, each just once.
-  Gathering the day's orders, and wording and ordering their lines, is only tested.
+  Gathering the day's orders for that count is only tested.
 - Every robot's price above 20 times wholesale is put in a bubble, and no other price is.
-- In each such price's trail, every price was really listed, and was really copied from the next
-  one, a day earlier, by a robot's formula or by the rule that you had on that day. It goes back to
-  a price that wasn't copied from the day before, such as one that you typed or that was held.
-- A bubble's start is the earliest that its trails go back to. Its loop is a stretch of one of them
-  that begins and ends with the same seller, and it has a loop if any of them does. Putting all that
-  into words is only tested.
+- Each such price is traced back a day at a time, to one that wasn't copied, such as one that you
+  typed or that was held. Every price on that trail was really listed, and each copy was really
+  made, by a robot's formula or by the rule that you had on that day.
+- A bubble has a loop just when one of its trails passes through the same seller twice, and the loop
+  is a stretch of such a trail. It needn't be what drove the prices up.
+- A bubble's start is the earliest of its trails' starts. That a trail's oldest price is the one
+  taken as its start is only tested.
 
 ## What's only tested
 - Whole seasons of random play, against a plain model of the rules that's compared on everyone's
