@@ -163,6 +163,44 @@ test "a loop may begin with me" {
     == "    Loop: you copied Nib, who copied you, x5.000 every 2 days."
 }
 
+fn pencil_bubbles_after(lines: [Str]) -> List<List<Text>> {
+  told_bubbles(market_lines(game_after(lines).market(:pencil)).join("\n"))
+}
+
+test "the robots' loop that built a bubble is told, though my own made its peak" {
+  expect pencil_bubbles_after(["next 18", "price pencil 1 x Legible", "next 5"]) == [
+    [
+      "Bubble: Legible reached $1,286,588.97 on day 22. It lasted to the close.",
+      "Start: Octavo asked $3.05 on day -10.",
+      "Loop: Legible copied Octavo, who copied Legible, x2.246 every 2 days.",
+      "Loop: Legible copied you, who copied Legible, x2.250 every 2 days.",
+    ],
+  ]
+}
+
+test "a loop that goes round many times, from either robot, is told once" {
+  expect pencil_bubbles_after(["next 23"]) == [
+    [
+      "Bubble: Legible reached $1,282,218.28 on day 21. It lasted to the close.",
+      "Start: Octavo asked $3.05 on day -10.",
+      "Loop: Legible copied Octavo, who copied Legible, x2.246 every 2 days.",
+    ],
+  ]
+}
+
+test "loops are told in the order in which each first rose" {
+  lines = ["price pencil 2 x Octavo", "next 4", "price pencil 3 x Legible", "next 4"]
+  expect pencil_bubbles_after(lines) == [
+    [
+      "Bubble: Legible reached $80,281.13 on day 8. It lasted to the close.",
+      "Start: Octavo asked $3.05 on day -10.",
+      "Loop: Legible copied Octavo, who copied Legible, x2.246 every 2 days.",
+      "Loop: Octavo copied Legible, who copied you, who copied Octavo, x4.492 every 3 days.",
+      "Loop: Legible copied you, who copied Legible, x6.750 every 2 days.",
+    ],
+  ]
+}
+
 // What follows works the bubbles out again from NOTES.md, with none of the game's code for that.
 
 // The player's rule for each position that had one, as noted by the test at the time.
