@@ -201,6 +201,30 @@ test "loops are told in the order in which each first rose" {
   ]
 }
 
+test "a loop that only let the air out isn't told as the cause" {
+  lines = ["price ruler 300", "next", "price ruler 0.1 x Foolscap", "next", "next", "next", "next"]
+  expect ruler_bubbles_after(lines) == [
+    [
+      "Bubble: Foolscap reached $372.00 on day 2. It was gone by day 5.",
+      "Start: you asked $300.00 on day 1.",
+      "No rising loop: Foolscap copied you.",
+    ],
+  ]
+  expect ruler_bubbles_after(["price ruler 300", "next 2"])[0].last()
+    == "No full loop: Foolscap copied you."
+}
+
+test "a loop that rose and then fell is told once, as it rose" {
+  [told] = ruler_bubbles_after([
+    "price ruler 2 x Foolscap",
+    "next 6",
+    "price ruler 0.5 x Foolscap",
+    "next 4",
+  ]) else panic("expected one")
+  expect told.filter(line => line.starts_with("Loop: "))
+    == ["Loop: Foolscap copied you, who copied Foolscap, x2.480 every 2 days."]
+}
+
 // What follows works the bubbles out again from NOTES.md, with none of the game's code for that.
 
 // The player's rule for each position that had one, as noted by the test at the time.
