@@ -3,8 +3,9 @@ import ./commands { Command }
 import ./goods { Good }
 import ./market { price_of }
 import ./money { Price }
-import ./pricing { Rule }
+import ./pricing { Rule, RuleRate, Watch }
 import ./restless
+import ./sellers { Seller }
 import ./session
 
 test "a formula is told in words" {
@@ -320,6 +321,8 @@ fn checked_report(seed: Int, evening: fn(edit Rng, Game) -> List<Command>) -> Te
     expect section.count("  Bubble: ") == groups.size
     expect section.contains("No bubbles.") == groups.is_empty()
     for _, group in groups {
+      expect told_bubbles(section).any(lines => is_told_by(lines, group, market.history.size))
+
       // If several listings tie for the peak, any of them may be the one that's told.
       expect group.any(first => {
         bubble = Bubble { trails: [first.links] + group.map(trail => trail.links) }
@@ -345,8 +348,69 @@ test "the first 40 such seasons have loops through me" {
   expect loops.count(line => line.starts_with("Loop: ") and line.contains("you")) >= 20
 }
 
-fn has_loop(trail: Traced) -> Bool {
-  Set.of(trail.links.map(link => link.seller)).size < trail.links.size
+// A lap, and the whole trail that it's part of.
+data Stretch { links: List<Link>, trail: List<Link> }
+
+fn laps_behind(trail: Traced) -> List<Stretch> {
+  var laps = List<Stretch>()
+  for newest, link in trail.links {
+    oldest =
+      trail.links[newest + 1..].find_where(older => older.seller == link.seller) else continue
+    links = trail.links[newest..newest + oldest + 2]
+    if Set.of(links.map(each => each.seller)).size == links.size - 1 {
+      laps.push(Stretch { links, trail: trail.links })
+    }
+  }
+
+  laps
+}
+
+// A lap's sellers in circular order, from the first of them in the alphabet.
+fn circle(lap: Stretch) -> List<Seller> {
+  sellers = lap.links[1..].map(link => link.seller)
+  first = sellers.find_min_by(seller => seller.name) else panic("a lap has sellers")
+  sellers[first..] + sellers[..first]
+}
+
+fn who_copied_whom(links: [Link]) -> Text {
+  names = links.map(link => name_of(link.seller))
+  "{names[0]} copied {if names.size == 1 { "nobody" } else { names[1..].join(", who copied ") }}"
+}
+
+// Whether it gives the newest of one loop's rising laps behind the highest price that has one. If
+// several listings tie for that, any of them will do.
+fn is_line_for(line: Str, laps: [Stretch]) -> Bool {
+  highest = laps.map(lap => lap.trail[0].price).max()
+  laps.filter(lap => lap.trail[0].price == highest).any(lap => {
+    Stretch { links, trail } = lap
+    days = links.size - 1
+    gain = ratio(links[0].price, links[days].price)
+    line == "Loop: {who_copied_whom(links)}, {gain} every {days} days."
+      and laps.all(other => other.trail != trail or other.links[0].position <= links[0].position)
+  })
+}
+
+fn tells_loops(lines: [Text], trails: [Traced]) -> Bool {
+  told = lines.filter(line => line.starts_with("Loop: ") or line.starts_with("No "))
+  laps = trails.flat_map(laps_behind)
+  rising = laps.filter(lap => lap.links[0].price > lap.links[lap.links.size - 1].price)
+  if rising.is_empty() {
+    peak = trails.map(trail => trail.links[0].price).max()
+    missing = if laps.is_empty() { "full" } else { "rising" }
+    return trails.any(trail => {
+      trail.links[0].price == peak
+        and told == ["No {missing} loop: {who_copied_whom(trail.links)}."]
+    })
+  }
+
+  loops = rising.group_by(circle).values()
+  first_days = told.filter_map(line => {
+    (try loops.first_where(each => is_line_for(line, each))).map(lap => lap.links[0].position).min()
+  })
+
+  told.size == loops.size
+    and loops.all(each => told.count(line => is_line_for(line, each)) == 1)
+    and first_days.is_sorted()
 }
 
 // Reads the printed lines, so it shares nothing with the code that chooses what to tell.
@@ -370,9 +434,7 @@ fn is_told_by(lines: [Text], trails: [Traced], history_size: Int) -> Bool {
     lines[1] == "Start: {asked}." and starts.all(link => link.position >= start.position)
   })
 
-  tells_peak
-    and tells_start
-    and lines.any(line => line.starts_with("Loop: ")) == trails.any(has_loop)
+  tells_peak and tells_start and tells_loops(lines, trails)
 }
 
 test "each bubble is told in full, whatever the player lists" (seed: Int, good: Good) {
@@ -389,4 +451,47 @@ test "each bubble is told in full, whatever the player lists" (seed: Int, good: 
   for _, group in trails.group_by(trail => bubble_key(trail, trails)) {
     expect told.any(lines => is_told_by(lines, group, market.history.size))
   }
+}
+
+// A player who follows a different robot every few days, and sometimes types a high price.
+fn fickle_evening(edit rng: Rng, game: Game) -> List<Command> {
+  var commands = List<Command>()
+  for market in game.markets {
+    watch = Watch.rival(market.latest()[rng.below(3)].seller)
+    commands.push(:act(market.good, match rng.below(5) {
+      0 => :price(market.good.cost * rng.between(20, 400))
+      else => :rule(Rule { watch, rate: RuleRate.units(rng.between(1, 20) * 1000) })
+    }))
+  }
+
+  commands + [Command.next(rng.between(1, 6))]
+}
+
+test "each loop that raised a price is told once, however often my rule changes" (seed: Int) {
+  _ = checked_report(seed, fickle_evening)
+}
+
+test "the first 20 such seasons have bubbles with three loops, and with none that rose" {
+  told = List.filled_by(20, seed => told_bubbles(checked_report(seed, fickle_evening))).join([])
+  expect told.any(lines => lines.count(line => line.starts_with("Loop: ")) >= 3)
+  expect told.any(lines => lines.any(line => line.starts_with("No rising loop: ")))
+}
+
+// Made-up trails have what a season seldom does: equal prices, level laps, and the same sellers
+// going round both ways.
+test "the loops are told rightly of any trails" (seed: Int) {
+  var rng = random.new(seed), trails = List<Traced>()
+  for _ in 0..rng.between(1, 4) {
+    var links = List<Link>()
+    for position in reverse 0..rng.between(1, 12) {
+      others = Seller.all[..4].filter(seller => seller != links.last()?.seller)
+      seller = others[rng.below(others.size)]
+      links.push(Link { position, seller, price: Price(rng.between(1, 4)) })
+    }
+
+    trails.push(Traced { links, start: links[links.size - 1] })
+  }
+
+  lines = bubble_lines(Bubble { trails: trails.map(trail => trail.links) }, 20)
+  expect is_told_by(told_bubbles(lines.join("\n"))[0], trails, 20)
 }
