@@ -11,7 +11,7 @@ None.
 4. Money is counted in whole cents. No cent appears or vanishes, and nobody spends what they lack.
 5. A command that's refused costs me nothing, and I don't pay twice in a day for the same study.
 6. The formulas stay hidden until the closing report, and the loops that it shows really happened.
-   It shows one for every bubble that had one.
+   Each loop that raised a bubble's price is shown just once, and each `Loop:` line really rose.
 7. The million dollar pencil can be sold in every season.
 8. Each order of mine that's canceled is counted in the news once, under a reason that was true at
    that moment.
@@ -69,8 +69,16 @@ None.
 - The board says CRASH when a price is a quarter of yesterday's or less.
 - A bubble is all the robots' prices above 20 times wholesale that trace back to the same start.
   Starts on consecutive days count as one, but yours are kept apart from the robots'. The report
-  gives the earliest, and the one that led to the peak if that's later. It shows the loop behind the
-  highest price that has one.
+  gives the earliest, and the one that led to the peak if that's later.
+- A lap is a stretch of copies behind one of a bubble's prices, from a seller back to that seller,
+  with nobody in between twice, nor that seller. It rose if its newest price is above its oldest,
+  even by so little that it's shown as x1.000. Laps through the same sellers in the same circular
+  order are one loop, wherever they begin and whatever the rates were.
+- A loop's line gives its newest rising lap behind the highest price that has one. Equal prices go
+  as they do for the peak: the one with the earliest start, and then the earliest day. The lines are
+  in the order in which each loop first finished a rising lap, and a tie may go either way.
+- A bubble with no `Loop:` line gives the copies behind its peak, after `No rising loop:` if it has
+  laps and `No full loop:` if it has none.
 - A price that your rule worked out was copied, even one exactly on a bound, so trails and loops run
   through you, and a loop may begin with you. One that you typed, or that was held, is a start.
 - The season goes on after the prize is won. Nothing is saved.

@@ -44,9 +44,9 @@ your own listing. The rate is from 0.01 to 100, with four decimals at most. Add 
 that you typed, so a rule that follows a crash can make you take a loss. Rules and standing orders
 cost nothing to set, and the board lists them.
 
-The closing report reveals every formula, and traces each bubble through its loop to its start. A
-price that your rule worked out counts as copied, so you can build a loop of your own. One that you
-typed, or that was held at a bound, is a start.
+The closing report reveals every formula, traces each bubble to its start, and shows each loop that
+raised its prices. A price that your rule worked out counts as copied, so you can build a loop of
+your own. One that you typed, or that was held at a bound, is a start.
 
 ## What's proved
 Two things are only tested throughout: that a line is taken as the command that you meant, and the
@@ -123,8 +123,7 @@ words and figures that are printed. Below, your *rule* is a price such as `0.95 
 - Each such price is traced back a day at a time, to one that wasn't copied, such as one that you
   typed or that was held. Every price on that trail was really listed, and each copy was really
   made, by a robot's formula or by the rule that you had on that day.
-- A bubble has a loop just when one of its trails passes through the same seller twice, and the loop
-  is a stretch of such a trail. It needn't be what drove the prices up.
+- A bubble has a lap just when one of its trails passes through the same seller twice.
 - A bubble's start is the earliest of its trails' starts. That a trail's oldest price is the one
   taken as its start is only tested.
 
@@ -138,6 +137,7 @@ words and figures that are printed. Below, your *rule* is a price such as `0.95 
   would. Each one in a random season is also typed out, and compared.
 - How inflated prices are divided into bubbles, each one's peak and end, and that the report prints
   them all.
+- Which loops a bubble shows, by which lap, and in what order.
 - Reading commands, and the wording and figures of all that's printed.
 - That the prize can be won, and that it takes a pencil and $1,000,000. A scripted player that uses
   only what the board and the news show wins the first 400 seasons, and others picked at random.

@@ -13,6 +13,9 @@ pub data Link { position: Int, seller: Seller, price: Price }
 // A listing, and those that it was copied from, newest first and a day apart.
 pub type Trail = List<Link> where it.size > 0
 
+// A stretch of a trail from a seller back to that seller, with nobody else in it twice.
+pub type Lap = List<Link> where it.size > 1
+
 // The trail of each of a bubble's inflated prices.
 pub data Bubble { trails: List<Trail> } where trails.size > 0
 
@@ -55,37 +58,55 @@ pub fn Bubble.last_position(self) -> Int {
   @trails.map(trail => trail[0].position).max() else panic("a bubble has a trail")
 }
 
-// The loop behind the highest price that has one. That needn't be the peak, which may have been
-// copied straight from the player.
-pub fn Bubble.lap(self) -> [Link]? {
-  claim match result {
-    some(lap) => any trail in @trails { is_lap_of(lap, trail) }
-    none => every trail in @trails { has_no_loop(trail) }
-  }
+// A lap that rose, and the inflated price that it's behind.
+data Rise { lap: Lap, behind: Price }
 
-  lap_of(try @trails.max_by(trail => (lap_of(trail) is not none, trail[0].price.units)))
+// One lap for each loop that raised a price, in the order in which each first did.
+pub fn Bubble.loops(self) -> List<Lap> {
+  by_loop = @trails.flat_map(rises_in).group_by(rise => circle_of(rise.lap)).values()
+  by_loop.sorted_by(first_finish).map(best_lap)
 }
 
-// The newest stretch that begins and ends with the same seller.
-fn lap_of(trail: [Link]) -> [Link]? {
-  claim match result {
-    some(lap) => is_lap_of(lap, trail)
-    none => has_no_loop(trail)
-  }
+fn first_finish(rises: [Rise]) -> Int {
+  rises.map(rise => rise.lap[0].position).min() else panic("a loop has a lap")
+}
 
+// The newest lap behind the highest price, since each trail's laps come newest first.
+fn best_lap(rises: [Rise]) -> Lap {
+  (rises.max_by(rise => rise.behind) else panic("a loop has a lap")).lap
+}
+
+pub fn Bubble.has_lap(self) -> Bool {
+  claim result == not every trail in @trails { has_no_loop(trail) }
+
+  @trails.any(trail => not laps_of(trail).is_empty())
+}
+
+fn rises_in(trail: Trail) -> List<Rise> {
+  rising = laps_of(trail).filter(lap => lap[0].price > lap[lap.size - 1].price)
+  rising.map(lap => Rise { lap, behind: trail[0].price })
+}
+
+// All of the trail's laps, newest first.
+fn laps_of(trail: [Link]) -> List<Lap> {
+  // Nobody is in trail[begin..end] twice.
+  var laps = List<Lap>(), begin = 0
   for end, link in trail {
-    if trail[..end].find_where(later => later.seller == link.seller) is some(begin) {
-      return trail[begin..end + 1]
+    if trail[begin..end].find_where(later => later.seller == link.seller) is some(offset) {
+      laps.push(copy trail[begin + offset..end + 1])
+      begin += offset + 1
     }
   }
 
-  none
+  laps
 }
 
-spec fn is_lap_of(lap: [Link], trail: [Link]) -> Bool {
-  lap.size > 1
-    and lap[0].seller == lap[lap.size - 1].seller
-    and any begin in 0..=trail.size - lap.size { lap == trail[begin..begin + lap.size] }
+// Whom each seller copied in the lap. That names its loop, wherever the lap begins.
+fn circle_of(lap: Lap) -> List<Seller?> {
+  Seller.all.map(seller => {
+    at = try lap[..lap.size - 1].find_where(link => link.seller == seller)
+    lap[at + 1].seller
+  })
 }
 
 spec fn has_no_loop(trail: [Link]) -> Bool {

@@ -25,17 +25,17 @@ test "each spiral is one bubble, traced through its loop to its start" {
   expect first.peak() == Link { position: 5, seller: :acme, price: 54.00 }
   expect first.start() == Link { position: 0, seller: :nib, price: 2.00 }
   expect first.last_position() == 7
-  expect first.lap()?.map(link => link.seller) == [Seller.acme, :nib, :acme]
+  expect first.loops().map(lap => lap.map(link => link.seller)) == [[Seller.acme, :nib, :acme]]
   expect second.start() == Link { position: 7, seller: :acme, price: 2.00 }
 }
 
 test "a bubble that the player starts during another is told apart" {
   prices: List<Price?> = [none, 30.00, none, none, none, none]
   [pumped, natural] = find_bubbles(pair_after(prices)) else panic("expected two")
-  expect natural.lap() is not none
+  expect natural.loops().size == 1
   expect pumped.peak() == Link { position: 3, seller: :acme, price: 90.00 }
   expect pumped.start() == Link { position: 2, seller: :you, price: 30.00 }
-  expect pumped.lap() is none
+  expect pumped.loops().is_empty() and not pumped.has_lap()
 }
 
 test "a reset that the player causes starts a new trail, however high the player listed" {

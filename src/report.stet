@@ -1,4 +1,4 @@
-// The closing report: every formula, the loop behind each bubble, and how the player did.
+// The closing report: every formula, the loops behind each bubble, and how the player did.
 import ./bubbles { Bubble, Link, find_bubbles, start_of }
 import ./game { Game, day_at, starting_cash }
 import ./market { Market }
@@ -57,12 +57,17 @@ fn bubble_lines(bubble: Bubble, history_size: Int) -> List<Text> {
   ]
   push = start_of(bubble.peak_trail())
   if push.position != start.position { lines.push("    Push to the peak: {asked(push)}.") }
-  lines.push(match bubble.lap() {
-    some(lap) => "    Loop: {chain(lap)}, {lap_gain(lap)} every {lap.size - 1} days."
-    none => "    No full loop: {chain(bubble.peak_trail())}."
-  })
+  lines + loop_lines(bubble)
+}
 
-  lines
+fn loop_lines(bubble: Bubble) -> List<Text> {
+  loops = bubble.loops()
+  if loops.is_empty() {
+    kind = if bubble.has_lap() { "rising" } else { "full" }
+    return ["    No {kind} loop: {chain(bubble.peak_trail())}."]
+  }
+
+  loops.map(lap => "    Loop: {chain(lap)}, {lap_gain(lap)} every {lap.size - 1} days.")
 }
 
 fn asked(link: Link) -> Text { "{name_of(link.seller)} asked {price_and_day(link)}" }
