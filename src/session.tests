@@ -441,3 +441,42 @@ test "studying all only needs the cash for what I haven't paid for today" {
   expect reply_after(["study ruler", "buy 21 pencils", "study all"])
     == "Studying all the goods would cost $8.00, which is more than you have.\n"
 }
+
+// Foolscap pays me $427.00 three times, which leaves it $40.21. Returns the game and the news of
+// rulers after a fourth try at this price.
+fn after_fourth_squeeze(price: Str) -> (Game, List<Text>) {
+  var lines: List<Text> = [
+    "buy 16 notebooks", "price notebook 6", "next", "next",
+    "price notebook 327", "next", "next", "unlist notebook",
+  ]
+  for asked in ["427", "427", "427", price] {
+    lines += ["price ruler 345", "next", "unlist ruler", "next"]
+    lines += ["buy 12 from Ream", "buy 3 from Jotter", "price ruler {asked}", "next"]
+  }
+
+  var game = Game(1), reply = ""
+  for line in lines { reply = respond(edit game, line).text }
+  (game, reply.lines().filter(line => line.starts_with("ruler: ")).map(line => copy line))
+}
+
+test "a robot that's broke isn't said to be haggling" {
+  (game, news) = after_fourth_squeeze("427")
+  expect game.day == 16 and game.cash() == 1433.84
+  expect news == [
+    "ruler: Foolscap canceled orders: it didn't have the cash to pay you $427.00.",
+    "ruler: Jotter canceled orders rather than pay you $427.00.",
+    "ruler: Ream canceled orders rather than pay you $427.00.",
+    "ruler: 7 shoppers left with $1.90 to $10.08 unspent.",
+  ]
+}
+
+test "a robot's cash is blamed from a cent more than it has, up to its limit" {
+  (price, line) = each(
+    ("427.81", "Foolscap canceled orders rather than pay you $427.81."),
+    ("427.80", "Foolscap canceled orders: it didn't have the cash to pay you $427.80."),
+    ("45.16", "Foolscap canceled orders: it didn't have the cash to pay you $45.16."),
+    ("45.15", "SQUEEZE! Foolscap sold 1 ruler at $4.94, had none, and paid you $45.15 for it!"),
+  )
+  (_, news) = after_fourth_squeeze(price)
+  expect news[0] == "ruler: {line}" and news.count(each => each.contains("Foolscap")) == 1
+}
