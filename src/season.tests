@@ -27,6 +27,9 @@ data Aisle {
 // One of the player's canceled orders, and its reason as the news should word it.
 data Excuse { day: Int, good: Good, reason: Text }
 
+// An order that a robot canceled when the item that it needed was the player's.
+data Snub { day: Int, good: Good, robot: Seller, price: Int, cash_would_do: Bool }
+
 type Model {
   seed: Int,
   day: Int = 0,
@@ -36,6 +39,7 @@ type Model {
   studied: List<Topic> = [],
   squeezes: List<Squeeze> = [],
   excuses: List<Excuse> = [],
+  snubs: List<Snub> = [],
   restocking_news: List<(Int, Text)> = [],  // Each line, with its day.
   alarms: List<Int> = [],                   // The days after which a run of days has to stop.
 }
@@ -229,6 +233,17 @@ fn Model.play_day(edit self) {
         if offer.seller == :you {
           @excuses.push(Excuse { day: @day, good, reason: @true_reason(aisle, offer) })
           @alarms.push(@day)
+        } else if @real_item(aisle) is some(real)
+            and real.seller == :you
+            and not offer.took_a_loss {
+          cash_would_do = @would_deliver_with(real.price, aisle, offer)
+          @snubs.push(Snub {
+            day: @day,
+            good,
+            robot: offer.seller,
+            price: real.price,
+            cash_would_do,
+          })
         }
       }
     }
@@ -285,10 +300,15 @@ fn Model.true_reason(self, aisle: Aisle, offer: Offer) -> Text {
   if offer.took_a_loss { return "{wanted}, and you had already taken today's loss" }
 
   // Cash may only be blamed if the same order goes through with more of it.
-  var richer = copy self, same_aisle = copy aisle
-  richer.cash[Int(Seller.you)] += real.price
-  expect richer.deliver(edit same_aisle, offer)
+  expect @would_deliver_with(real.price, aisle, offer)
   "{wanted}, and you didn't have the cash"
+}
+
+// Tries the same order again, on a copy in which its seller has this much cash.
+fn Model.would_deliver_with(self, cash: Int, aisle: Aisle, offer: Offer) -> Bool {
+  var richer = copy self, same_aisle = copy aisle
+  richer.cash[Int(offer.seller)] = cash
+  richer.deliver(edit same_aisle, offer)
 }
 
 // What a day's news should say of the player's canceled orders.
@@ -299,6 +319,18 @@ fn Model.cancellations(self, day: Int) -> List<Text> {
     count = today.count(other => other == excuse)
     orders = if count == 1 { "1 order" } else { "{count} orders" }
     lines.push_unique("{excuse.good.name}: You canceled {orders}: {excuse.reason}.")
+  }
+
+  lines
+}
+
+// What a day's news should say of the robots that didn't buy from the player.
+fn Model.robot_cancellations(self, day: Int) -> List<Text> {
+  var lines = List<Text>()
+  for snub in @snubs.filter(snub => snub.day == day) {
+    why = if snub.cash_would_do { ": it didn't have the cash to" } else { " rather than" }
+    price = dollars(Usd.units(snub.price))
+    lines.push_unique("{snub.good.name}: {snub.robot.title} canceled orders{why} pay you {price}.")
   }
 
   lines
@@ -354,6 +386,8 @@ fn Model.check_days(self, reply: session.Reply, first_day: Int, days: Int) {
   for at, text in news {
     expect text.starts_with("{first_day + at} ===\n")
     expect printed_cancellations(text) == @cancellations(first_day + at)
+    expect text.lines().filter(line => line.contains("pay you")).map(line => copy line)
+      == @robot_cancellations(first_day + at)
     expect printed_restocking(text)
       == @restocking_news.filter(told => told.0 == first_day + at).map(told => told.1)
   }
@@ -409,4 +443,41 @@ test "a season in which the stall runs itself goes as the model says" (seed: Int
 
 test "a season in which I say all goes as the model says" (seed: Int) {
   _ = play_both(seed, restless.evening_with_all)
+}
+
+// A player who earns a little, and then squeezes the market that was calm at first, until its
+// middleman is broke and long after.
+fn greedy_evening(edit rng: Rng, game: Game) -> List<Command> {
+  calm = game.markets.first_where(market => market.history[1] == market.history[5])
+    else panic("one market is calm until it's poked")
+  var commands: List<Command> = [:act_on_all(:keep(3))]
+  for good in Good.all { commands.push(:act(good, :price(good.cost * 3))) }
+  if game.day < 6 { return commands + [Command.next(1)] }
+
+  good = calm.good
+  match game.day % 3 {
+    0 => commands.push(:act(good, :price(good.cost * 280)))
+    1 => commands.push(:act(good, :unlist))
+    else => {
+      for listing in calm.latest()[..2] {
+        commands.push(:buy_from(listing.seller, max(game.ledger.stock(listing.seller, good), 1)))
+      }
+
+      limit = calm.latest()[2].price.units
+      cents = [limit, limit, limit + 1, rng.between(1, limit)][rng.below(4)]
+      commands.push(:act(good, :price(Price.units(cents))))
+    }
+  }
+
+  commands + [Command.next(1)]
+}
+
+test "a season in which I squeeze a robot dry goes as the model says" (seed: Int) {
+  _ = play_both(seed, greedy_evening)
+}
+
+test "in the first 20 such seasons, robots cancel both for want of cash and over my price" {
+  snubs = List.filled_by(20, seed => play_both(seed, greedy_evening).snubs).join([])
+  cash_would_do = each(true, false)
+  expect snubs.count(snub => snub.cash_would_do == cash_would_do) >= 20
 }
