@@ -1,7 +1,10 @@
 # Notes
 
 ## Open questions about the spec
-None.
+- Is a robot's order judged alone when the news says that it didn't have the cash to pay me? I took
+  it that it is, as mine are: more cash at that moment would have made it buy from me. If it had
+  already been short for a rival's cheaper item that day, more cash from the morning would have gone
+  on that one, and used up its loss for the day.
 
 ## Rules that must always hold
 1. After its first day, a robot's price comes from yesterday's listings and its own fixed formula,
@@ -15,7 +18,8 @@ None.
 7. The million dollar pencil can be sold in every season.
 8. Each order of mine that's canceled is counted in the news once, under a reason that was true at
    that moment.
-9. I'm told that I didn't have the cash only when more cash would have filled the order.
+9. I'm told that I didn't have the cash only when more cash would have filled the order, and
+   that a robot didn't only when more cash would have made it buy from me.
 10. My rule's price comes from yesterday's listings alone, and is always within its min and max.
 11. Every price, sale and cent comes out as if I had typed each purchase, price and `next` by hand.
 12. A loop that the report shows through me really happened, even if I've changed or dropped the
@@ -48,6 +52,9 @@ None.
 - A good's orders with the same reason, seller and price share a line, and the lines are in the
   order in which each first happened. Each order is judged alone, so several can be short of cash on
   one day, though the rule on losses would have let you fill just one.
+- A robot that cancels orders when the cheapest real item is yours gets one line, unless it took
+  that good's loss that day. The line says that it didn't have the cash if only that stopped it, and
+  never how much it has. A price above its limit gets "rather than pay you", even if it's broke too.
 - The only limit on your price is what can be counted, $92,233,720,368,547,758.07.
 - A price or a count may have commas, but only between thousands. A count has to fit in 64 bits.
   Zeros at the end of a price or a rate don't count as decimals, so 0.95000 is read as 0.95.

@@ -35,7 +35,8 @@ Each shopper wants one item within budget, either the cheapest or the best rated
 without stock, and then has to buy the cheapest real item on the board to deliver. Once a day for
 each good, such a seller will do that at a loss, paying up to what it asked *yesterday*. So think
 about where you want to be on the day that it crashes. An order that can't be filled is canceled,
-and the news counts yours and says why.
+and the news counts yours and says why. It also says when a robot wouldn't pay your price, and when
+it would have but didn't have the cash.
 
 A rule lists you at its rate times a robot's price of the day before, to the nearest cent. It
 follows `cheapest`, `dearest` or a robot of that good, as in `price ruler 2 x Foolscap`, and never
@@ -76,7 +77,8 @@ words and figures that are printed. Below, your *rule* is a price such as `0.95 
   tested.
 - A canceled order gets the first reason that was true at that moment, of those in NOTES.md, and
   names the real item that the stall would have had to buy, if there was one. Cash is only blamed if
-  more would have filled the order.
+  more would have filled the order, whether it's yours or a robot's. That the news words each reason
+  rightly is only tested.
 - These rules are proved for the stalls and shoppers that they're given. It's only tested that the
   right shoppers come, and that each is offered every stall on the board, with its right stars,
   price of yesterday and losses so far.
@@ -113,8 +115,8 @@ words and figures that are printed. Below, your *rule* is a price such as `0.95 
 
 **What you're shown**
 - The board, the news and the studies tell you nothing of a robot's formula or cash beyond what
-  prices, stars, stock and the day's trading show. Other replies, such as help and receipts, are
-  only tested for that.
+  prices, stars, stock and the day's trading show, which includes that it lacked the cash for an
+  order. Other replies, such as help and receipts, are only tested for that.
 - The formulas are only looked up for the reply that ends the season. Nothing is played after it.
 - Each row of the board is made from that seller's own stock, and its prices of today and yesterday.
 - Canceled orders with the same reason, seller and price are counted together, each just once.
@@ -129,8 +131,9 @@ words and figures that are printed. Below, your *rule* is a price such as `0.95 
 
 ## What's only tested
 - Whole seasons of random play, against a plain model of the rules that's compared on everyone's
-  cash and stock, each printed board and the news of your canceled orders and top-ups. That covers
-  the order of a day, the stars, that robots don't overstock, and which sales count as squeezes.
+  cash and stock, each printed board, and the news of your canceled orders, your top-ups and the
+  robots that didn't pay your price. That covers the order of a day, the stars, that robots don't
+  overstock, and which sales count as squeezes.
 - That rules, standing orders and runs of days give every price, sale and cent that typing by hand
   would. Random seasons are played both ways, and compared.
 - That a command with `all` prints what the five commands would, and leaves the whole game as they

@@ -7,7 +7,7 @@ import ./market { Market, price_of }
 import ./money { Cash, Price, dollars }
 import ./pricing { Asking, Listing }
 import ./sellers { Seller }
-import ./trading { Canceled, Reason, Sale, Visit }
+import ./trading { Canceled, Obstacle, Reason, Sale, Visit }
 
 // All that the board says of one listing. `stock` is what its seller has now.
 data Row { good: Good, listing: Listing, stars: Int, yesterday: Price?, stock: Size }
@@ -205,14 +205,23 @@ fn cancellation_stories(visits: [Visit]) -> List<Text> {
     )
     if order.seller == :you {
       lines.push("You canceled {count.with_noun("order", "orders")}: {explain(order.reason)}.")
-    } else if order.reason is :declined(real, _) and real.seller == :you and not took_a_loss {
-      lines.push_unique(
-        "{order.seller.title} canceled orders rather than pay you {dollars(real.price)}."
-      )
+    } else if order.reason is :declined(real, obstacle)
+        and real.seller == :you
+        and not took_a_loss {
+      lines.push_unique(robot_cancellation(order.seller, real.price, obstacle))
     }
   }
 
   lines
+}
+
+fn robot_cancellation(robot: Seller, price: Price, obstacle: Obstacle) -> Text {
+  match obstacle {
+    :short_of_cash =>
+      "{robot.title} canceled orders: it didn't have the cash to pay you {dollars(price)}."
+    :over_limit | :second_loss =>
+      "{robot.title} canceled orders rather than pay you {dollars(price)}."
+  }
 }
 
 // The keys are in the order in which each first happened.

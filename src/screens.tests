@@ -79,11 +79,15 @@ test "the player's canceled orders are counted in order, between the sales and t
   ]
 }
 
-test "the news of a robot's canceled orders is the same whatever stopped it" {
-  reason = Reason.declined(Listing { seller: :you, price: 90.00 }, each(trading.Obstacle.all))
+test "a robot's canceled orders get one line, which blames its cash just when that stopped it" {
+  (obstacle, line) = each(
+    (Obstacle.over_limit, "Nib canceled orders rather than pay you $90.00."),
+    (Obstacle.second_loss, "Nib canceled orders rather than pay you $90.00."),
+    (Obstacle.short_of_cash, "Nib canceled orders: it didn't have the cash to pay you $90.00."),
+  )
+  reason = Reason.declined(Listing { seller: :you, price: 90.00 }, obstacle)
   refused = visit(none, canceled: [Canceled { seller: :nib, reason }])
-  expect cancellation_stories([refused, refused])
-    == ["Nib canceled orders rather than pay you $90.00."]
+  expect cancellation_stories([refused, refused]) == [line]
 }
 
 test "the news has each good's stories under the day" {
