@@ -480,3 +480,30 @@ test "a robot's cash is blamed from a cent more than it has, up to its limit" {
   (_, news) = after_fourth_squeeze(price)
   expect news[0] == "ruler: {line}" and news.count(each => each.contains("Foolscap")) == 1
 }
+
+test "a price with more than two decimals is refused, even if they're zeros" {
+  var game = Game(1)
+  _ = respond(edit game, "price pencil 2.40")
+  before = copy game
+  line = each(
+    "price pencil 500.000",
+    "price pencil $2.500",
+    "price all 1.000",
+    "price pencil 1 x Tally max 500.000",
+    "price pencil 1 x Tally min 1.000",
+  )
+  expect respond(edit game, line) == Reply { text: "{Mistake.bad_price.advice}\n" }
+  expect game == before and respond(edit game, "look").text.contains("0 pencils at $2.40.")
+}
+
+test "a price may have commas and up to two decimals, and a rate may end in zeros" {
+  (typed, listed) = each(
+    ("500,000", "$500,000.00"),
+    ("500.00", "$500.00"),
+    ("500.0", "$500.00"),
+    ("1.000 x Tally", "$2.50"),
+    ("0.95000 x Tally", "$2.38"),
+  )
+  expect reply_after(["price pencil 2.40", "price pencil {typed}", "look"])
+    .contains("0 pencils at {listed}.")
+}
