@@ -86,6 +86,14 @@ test "a mistake in a rule is named" {
   expect parse("price pony 1 x nib") fails :unknown_good
 }
 
+test "wherever a price goes, it's taken as printed, and not with more decimals" (price: Price) {
+  before =
+    each("price pencil", "price all", "price all 1 x nib min", "price all 1 x nib min 0.01 max")
+  typed = each(money.dollars(price), "{price}")
+  _ = parse("{before} {typed}")
+  expect parse("{before} {typed}{each("0", "1", "0000")}") fails :bad_price
+}
+
 test "all is read in place of a good, in capitals or not" {
   all = each("all", "ALL", "All")
   expect parse("buy 2 {all}") == :act_on_all(:buy(2))

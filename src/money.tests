@@ -22,14 +22,15 @@ test "a comma only separates thousands" {
 
 test "half a dollar with a decimal comma isn't read as $500" { expect parse_price("0,500") is none }
 
-test "a price is only read with commas if its dollars are written as the game prints them" {
+test "a price is only read if its commas and its decimals are where the game prints them" {
   var texts: List<Text> = [""]
   for _ in 0..7 {
     texts = texts.flat_map(text => ["0", "1", ",", "."].map(next => "{text}{next}"))
     for text in texts {
-      if text.has(',') and parse_price(text) is some(price) {
-        expect "${text.cut('.').0}" == dollars(price).cut('.').0
-      }
+      price = parse_price(text) else continue
+      (typed, printed) = (text.cut('.'), dollars(price))
+      if text.has(',') { expect "${typed.0}" == printed.cut('.').0 }
+      if typed.1 is some(decimals) { expect printed.last_bytes(2).starts_with(decimals) }
     }
   }
 }
