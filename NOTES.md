@@ -57,7 +57,8 @@
   never how much it has. A price above its limit gets "rather than pay you", even if it's broke too.
 - The only limit on your price is what can be counted, $92,233,720,368,547,758.07.
 - A price or a count may have commas, but only between thousands. A count has to fit in 64 bits.
-  Zeros at the end of a price or a rate don't count as decimals, so 0.95000 is read as 0.95.
+  Zeros at the end of a rate don't count as decimals, so 0.95000 is read as 0.95. Those of a price,
+  a min or a max do.
 - Your rule follows the robots alone. Of robots that tie, it follows the one that opened first, as a
   robot does. Its result is rounded to the nearest cent, half a cent up, and then compared with its
   bounds. With no min it's held at $0.01, and with no max at the greatest price.

@@ -26,6 +26,9 @@ Each evening you see the day's listings, and type commands, one to a line.
 | `look`, `help` | Show the board, and the rules |
 | `quit` | Closes early, as the end of the input does |
 
+A price, a min or a max has two decimals at most, and zeros count. So `500.000` is refused, and half
+a million is `500,000`.
+
 `all` may stand for a good in `buy`, `price`, `unlist`, `keep` and `study`, so `keep 7 all` and
 `price all 0.95 x cheapest` set up the whole stall. It carries the command out for each of the five
 goods in the board's order, so `buy 2 all` buys ten items. If any good would be refused, nothing is
