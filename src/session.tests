@@ -507,3 +507,15 @@ test "a price may have commas and up to two decimals, and a rate may end in zero
   expect reply_after(["price pencil 2.40", "price pencil {typed}", "look"])
     .contains("0 pencils at {listed}.")
 }
+
+test "selling my own stock below wholesale doesn't stop a run, and the help says so" {
+  reply = reply_after(["keep 7 staplers", "price stapler 0.95 x cheapest", "next 3"])
+  expect reply.contains("stapler: You sold 6 staplers at $1.00.")
+  expect reply.count("=== Day") == 3 and not reply.contains("Stopped")
+  expect reply.ends_with("Evening of day 3 of 30. You have $30.61.\n")
+
+  said = reply_after(["help"]).words().list().join(" ")
+  expect said.contains("you pay more for an item to fill an order than the shopper paid you")
+  expect said.contains("Selling your own stock below wholesale doesn't stop a run")
+  expect said.contains("A rule's min guards against that") and not said.contains("take a loss")
+}
