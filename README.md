@@ -22,7 +22,7 @@ Each evening you see the day's listings, and type commands, one to a line.
 | `study pencil` | Shows every price that the good has had, for $2 |
 | `study Tally` | Sets a robot's last ten prices against its rivals' of the day before, for $3 |
 | `next` | Opens for a day |
-| `next 5` | Opens for five days. Stops after one on which you take a loss, have an order canceled or first win the prize |
+| `next 5` | Opens for five days. Stops after one on which you pay more for an item to fill an order than the shopper paid you, have an order canceled or first win the prize |
 | `look`, `help` | Show the board, and the rules |
 | `quit` | Closes early, as the end of the input does |
 
@@ -47,6 +47,8 @@ your own listing. The rate is from 0.01 to 100, with four decimals at most. Add 
 `max 3.00` or both, and a price outside them is held at the bound. Everyone treats it like a price
 that you typed, so a rule that follows a crash can make you take a loss. Rules and standing orders
 cost nothing to set, and the board lists them.
+
+Selling your own stock below wholesale doesn't stop a run of days. A rule's min guards against that.
 
 The closing report reveals every formula, traces each bubble to its start, and shows each loop that
 raised its prices. A price that your rule worked out counts as copied, so you can build a loop of
@@ -113,8 +115,9 @@ words and figures that are printed. Below, your *rule* is a price such as `0.95 
   end as its own command would leave them, and you pay the total of the five. That it prints their
   five replies, in the board's order, is only tested.
 - `next` plays the days that you asked for, and fewer only if the season ends, or after a day on
-  which you took a loss, had an order canceled or first won the prize. It never plays on past one.
-  That it looks at the right day's orders, and spots the prize, is only tested.
+  which you paid more for an item to fill an order than the shopper paid you, had an order canceled
+  or first won the prize. It never plays on past one. That it looks at the right day's orders, and
+  spots the prize, is only tested.
 
 **What you're shown**
 - The board, the news and the studies tell you nothing of a robot's formula or cash beyond what

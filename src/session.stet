@@ -40,13 +40,17 @@ fn help() -> Text {
     study pencil        pay {dollars(fee(:good(:pencil)))} for a good's whole price history
     study ROBOT         pay {dollars(fee(:robot(:acme)))} to set a robot's prices against its rivals'
     next (or n)         open for a day
-    next 5 (or n 5)     open for five days, or until you take a loss, have an order
+    next 5 (or n 5)     open for five days, or until a day on which you pay more for an
+                        item to fill an order than the shopper paid you, have an order
                         canceled or win the prize
     look (or l)         show the board again
     quit                close early, and read the closing report
 
     In place of a good you may write all, which does the same for each of the five:
     keep 7 all, or price all 0.95 x cheapest.
+
+    Selling your own stock below wholesale doesn't stop a run of days.
+    A rule's min guards against that.
 
     Robots see only yesterday's listings, yours included, and so do you.
     Each shopper wants one item within budget: the cheapest, or the best rated.
