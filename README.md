@@ -131,7 +131,10 @@ words and figures that are printed. Below, your *rule* is a price such as `0.95 
 - Each such price is traced back a day at a time, to one that wasn't copied, such as one that you
   typed or that was held. Every price on that trail was really listed, and each copy was really
   made, by a robot's formula or by the rule that you had on that day.
-- A bubble has a lap just when one of its trails passes through the same seller twice.
+- Each loop that's found for a bubble is a lap of one of those trails, from a seller back to that
+  seller with nobody else in it twice, and its newest price is above its oldest. Every lap that rose
+  has its loop found, and no loop is found twice. That each gets one `Loop:` line is only tested.
+- A bubble has a lap, rising or not, just when one of its trails passes through a seller twice.
 - A bubble's start is the earliest of its trails' starts. That a trail's oldest price is the one
   taken as its start is only tested.
 
@@ -146,7 +149,8 @@ words and figures that are printed. Below, your *rule* is a price such as `0.95 
   would. Each one in a random season is also typed out, and compared.
 - How inflated prices are divided into bubbles, each one's peak and end, and that the report prints
   them all.
-- Which loops a bubble shows, by which lap, and in what order.
+- Which of a loop's rising laps is shown, the order of the loops, and the line for a bubble with
+  none. The printed lines of random seasons and made-up trails are compared with a plain model.
 - Reading commands, and the wording and figures of all that's printed.
 - That the prize can be won, and that it takes a pencil and $1,000,000. A scripted player that uses
   only what the board and the news show wins the first 400 seasons, and others picked at random.
