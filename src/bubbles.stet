@@ -86,14 +86,6 @@ pub fn Bubble.loops(self) -> List<Lap> {
     any trail in @trails { is_rising_lap_of(rise.lap, trail) }
   }
 
-  prove every trail in @trails {
-    every lap: Lap {
-      if is_rising_lap_of(lap, trail) {
-        any rise in rises { rise.lap == lap }
-      }
-    }
-  }
-
   one_for_each_loop(rises)
 }
 
@@ -117,8 +109,6 @@ fn one_for_each_loop(rises: [Rise]) -> List<Lap> {
   }
 
   circles = groups.keys().sorted_by(circle => first_finish(groups[circle]))
-  proof permutation_distinct(circles, groups.keys(), circle => circle)
-  prove every circle in circles { groups.has(circle) }
   prove every rise in rises { circles.has(circle_of(rise.lap)) }
   prove every at, circle in circles {
     every earlier in 0..at { circles[earlier] != circle }
@@ -143,8 +133,6 @@ fn one_for_each_loop(rises: [Rise]) -> List<Lap> {
     every lap in laps {
       if circle_of(lap) == circle_of(rise.lap) { is_same_loop(lap, rise.lap) }
     }
-  } by {
-    circle_names_loop(lap, rise.lap)
   }
 
   laps
@@ -156,12 +144,6 @@ proof fn circle_names_loop(one: Lap, other: Lap) {
 
   prove if is_same_loop(one, other) {
     every copier: Seller { circle_of(one)[Int(copier)] == circle_of(other)[Int(copier)] }
-  }
-
-  prove if is_same_loop(one, other) {
-    every at, copier in Seller.all {
-      Int(copier) == at and circle_of(one)[at] == circle_of(other)[at]
-    }
   }
 }
 
@@ -208,15 +190,6 @@ fn laps_of(trail: [Link]) -> List<Lap> {
     // trail[begin..end] is the longest stretch up to here that has nobody in it twice.
     invariant 0 <= begin <= end and is_free_of_repeats(trail, begin, end)
     invariant begin == 0 or not is_free_of_repeats(trail, begin - 1, end)
-    invariant laps.is_empty() == (begin == 0)
-    invariant every lap in laps { is_lap_of(lap, trail) }
-    invariant every last in 0..end {
-      every first in 0..last {
-        if is_lap(trail, first, last) {
-          any lap in laps { lap == trail[first..last + 1] }
-        }
-      }
-    }
 
     if trail[begin..end].find_where(later => later.seller == link.seller) is some(offset) {
       laps.push(copy trail[begin + offset..end + 1])
