@@ -40,6 +40,15 @@ expect_text 'Your staplers will be listed at $92,233,720,368,547,758.07 tomorrow
 expect_text "stapler: You couldn't afford 9,223,372,036,854,775,807 more."
 expect_text 'You close with $0.00'
 
+# Two loops that run for as long as a season allows.
+printf 'next 18\nprice all 1 x dearest\nnext 12\n' | "$PROGRAM" --seed 1 > out
+expect_text 'Loop: Legible copied Octavo, who copied Legible, x2.246 every 2 days.'
+expect_text 'Loop: Legible copied you, who copied Legible, x2.250 every 2 days.'
+
+# A price with ten million decimals, all zeros.
+{ printf 'price all 500.'; head -c 10000000 /dev/zero | tr '\0' '0'; echo; } | "$PROGRAM" --seed 1 > out
+expect_text 'A price is in dollars and whole cents'
+
 # A line of ten megabytes that isn't UTF-8.
 { head -c 10000000 /dev/zero | tr '\0' '\377'; printf '\nbuy 1 ruler\n'; } | "$PROGRAM" --seed 1 > out
 expect_text "I don't know that command."
