@@ -226,6 +226,25 @@ test "a loop that rose and then fell is told once, as it rose" {
     == ["Loop: Foolscap copied you, who copied Foolscap, x2.480 every 2 days."]
 }
 
+test "a lap that rose by one cent is told as a loop, and one that fell by a cent isn't" {
+  (rate, peak, loop_line) = each(
+    (
+      "0.8065",
+      "$124.01 on day 4",
+      "Loop: Foolscap copied you, who copied Foolscap, x1.000 every 2 days.",
+    ),
+    ("0.8064", "$124.00 on day 2", "No rising loop: Foolscap copied you."),
+  )
+  expect ruler_bubbles_after(["price ruler 100", "next", "price ruler {rate} x Foolscap", "next 4"])
+    == [
+      [
+        "Bubble: Foolscap reached {peak}. It was gone by day 5.",
+        "Start: you asked $100.00 on day 1.",
+        loop_line,
+      ],
+    ]
+}
+
 // What follows works the bubbles out again from NOTES.md, with none of the game's code for that.
 
 // The player's rule for each position that had one, as noted by the test at the time.

@@ -18,6 +18,24 @@ test "a line that's refused is explained, and changes nothing" {
   expect game == Game(1)
 }
 
+test "a line with several mistakes, or a word for a number, gets one piece of advice" {
+  (line, advice) = each(
+    ("buy 0 from bob", "That isn't a robot. Type look to see their names."),
+    (
+      "price pencil 0 x bob min 0",
+      "A price is in dollars and whole cents, from 0.01 to 92,233,720,368,547,758.07.",
+    ),
+    ("price pencil 0 x bob min 3 max 2", "The min can't be above the max."),
+    ("price pencil 0 x bob", "A rate is from 0.01 to 100, with four decimals at most."),
+    ("price pony 1 x", "The goods are pencil, eraser, notebook, ruler and stapler."),
+    ("buy ten pencils", "Try: buy 10 pencils, or buy 10 from ROBOT."),
+    ("buy 1x pencils", "The number to buy has to be a whole number, 1 or more."),
+    ("buy ten from Tally", "The number to buy has to be a whole number, 1 or more."),
+    ("study all now", "Try: study pencil, or study ROBOT."),
+  )
+  expect reply_after([line]) == "{advice}\n"
+}
+
 test "each evening command says what it did, and what it cost" {
   var game = Game(1)
   for (line, ending) in [
@@ -43,6 +61,16 @@ test "a study is of the good or the robot that was paid for" {
   rulers = copy game.market(:ruler)
   expect respond(edit game, "study ruler").text.starts_with(studies.price_history(rulers))
   expect respond(edit game, "study ream").text.starts_with(studies.robot_ratios(rulers, :ream))
+}
+
+test "a robot's study has a column for me, and shows the reset that my price caused" {
+  lines =
+    reply_after(["price ruler 1000", "next 2", "study Foolscap"]).lines().map(line => copy line)
+  expect lines[1] == "DAY  PRICE     You  Jotter    Ream  cheapest  dearest"
+  expect lines[10..12] == [
+    "  1  $4.94       -  x1.350  x1.241    x1.350   x1.241",
+    "  2  $3.98  x0.004  x1.087  x1.000    x1.087   x0.004",
+  ]
 }
 
 test "any line gets an answer in whole lines" (line: Text) {
@@ -201,6 +229,18 @@ test "every good is topped up in the board's order, before any shopper comes" {
     Evening of day 1 of 30. You have $2.50.
 
     """)
+}
+
+test "a good's news has my top-up, my sales, my canceled orders and the walkouts, in that order" {
+  reply = reply_after(["buy 9 staplers", "keep 9 pencils", "price pencil 1", "next 3"])
+  expect reply.contains("\nStopped after 1 of 3 days.\n") and reply.ends_with("You have $4.00.\n")
+  expect reply.lines().filter(line => line.starts_with("pencil: ")) == [
+    "pencil: You restocked 4 for $2.00.",
+    "pencil: You couldn't afford 5 more.",
+    "pencil: You sold 4 pencils at $1.00.",
+    "pencil: You canceled 1 order: Tally wanted $2.50, more than you asked today or yesterday.",
+    "pencil: 1 shopper left with $1.10 unspent.",
+  ]
 }
 
 test "a standing order buys nothing when it's typed, and is replaced or ended by another" {
@@ -377,6 +417,17 @@ test "a rule for all has its bounds and its warning for each good" {
     """
 }
 
+test "a price for all warns of just the goods that I neither have nor keep" {
+  expect reply_after(["keep 2 erasers", "buy 1 ruler", "price all 3"]) == """
+    Your pencils will be listed at $3.00. You have none, so you'll buy one for each order.
+    Your erasers will be listed at $3.00.
+    Your notebooks will be listed at $3.00. You have none, so you'll buy one for each order.
+    Your rulers will be listed at $3.00.
+    Your staplers will be listed at $3.00. You have none, so you'll buy one for each order.
+
+    """
+}
+
 test "studying all is the five price histories, each with its receipt" {
   var game = Game(1), expected = ""
   for at, cash in ["$18.00", "$16.00", "$14.00", "$12.00", "$10.00"] {
@@ -440,6 +491,17 @@ test "studying all only needs the cash for what I haven't paid for today" {
   expect reply.contains("You've already paid for this today. You have $2.00.\n")
   expect reply_after(["study ruler", "buy 21 pencils", "study all"])
     == "Studying all the goods would cost $8.00, which is more than you have.\n"
+}
+
+test "with no cash left, I can read today's studies again, and no others" {
+  var game = Game(1)
+  for line in ["buy 5 staplers", "study all"] { _ = respond(edit game, line) }
+  receipt = "You've already paid for this today. You have $0.00.\n"
+  histories = game.markets.map(market => studies.price_history(market) + receipt)
+  expect respond(edit game, "study all").text == histories.join("")
+  expect respond(edit game, "study Quill").text == "There's no robot called Quill this season.\n"
+  expect respond(edit game, "study Tally").text
+    == "That study costs $3.00, which is more than you have.\n"
 }
 
 // Foolscap pays me $427.00 three times, which leaves it $40.21. Returns the game and the news of
