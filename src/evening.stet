@@ -117,12 +117,12 @@ pub fn Game.buy_from(edit self, robot: Seller, count: Count) -> Price {
   price
 }
 
-// What a study would be charged now.
+// What a study would be charged now. Reading one again on the same evening is free.
 pub fn Game.fee_due(self, topic: Topic) -> Cash {
   if @studied_today.has(topic) { 0 } else { fee(topic) }
 }
 
-// Returns what was charged. Reading a study again on the same evening is free.
+// Returns what was charged.
 pub fn Game.pay_to_study(edit self, topic: Topic) -> Cash {
   claim if fails { identical(self, old self) }
   claim if succeeds {
@@ -142,11 +142,12 @@ pub fn Game.pay_to_study(edit self, topic: Topic) -> Cash {
       and (fee(topic) > (old self).cash()
         or (topic is :robot(robot) and every market in @markets { not has_shop(market, robot) })))
 
-  if @studied_today.has(topic) { return 0 }
+  due = @fee_due(topic)
+  if due == 0 { return 0 }
   if topic is :robot(robot) { _ = @good_of(robot) }  // This fails if the robot isn't trading.
-  if fee(topic) > @cash() { fail Refusal.fee_too_dear(fee(topic)) }
+  if due > @cash() { fail Refusal.fee_too_dear(due) }
 
-  @ledger.pay_fee(:you, fee(topic))
+  @ledger.pay_fee(:you, due)
   @studied_today.push(topic)
-  fee(topic)
+  due
 }
