@@ -1,8 +1,7 @@
 // Plays each season twice: once with rules, standing orders and runs of days, and once typing by
 // hand what those would have done. Commands with `all` are typed out by hand too.
 import random
-import ./commands { Action }
-import ./game { Game }
+import ./game { Action, Game }
 import ./goods { Good }
 import ./restless
 import ./session

@@ -1,12 +1,9 @@
 // Reads a line that the player typed.
-import ./game { Count, Level }
+import ./game { Action, Count, Level }
 import ./goods { Good }
 import ./money { Price, parse_price, plain_digits }
 import ./pricing { Rate, Rule, RuleRate, Watch, are_in_order }
 import ./sellers { Seller }
-
-// What the player can do about a good.
-pub type Action = buy(Count) | price(Price) | rule(Rule) | unlist | keep(Level) | study
 
 pub type Command =
   | act(Good, Action)

@@ -1,6 +1,9 @@
 // What the player can do each evening, and every reason for which the game refuses it.
 part of game
 
+// What the player can do about a good.
+pub type Action = buy(Count) | price(Price) | rule(Rule) | unlist | keep(Level) | study
+
 // What the player can pay to study: a good's price history, or how one robot has moved.
 pub type Topic = good(Good) | robot(Seller)
 
@@ -43,7 +46,7 @@ pub fn Game.set_price(edit self, good: Good, price: Price?) {
   @askings[Int(good)] = price.map(amount => Asking.fixed(amount))
 }
 
-pub fn Game.accepts_rule(self, good: Good, rule: Rule) -> Bool {
+fn Game.accepts_rule(self, good: Good, rule: Rule) -> Bool {
   claim result == can_follow(@market(good), rule)
 
   rule.quote(@market(good).latest()) is not none
@@ -150,4 +153,44 @@ pub fn Game.pay_to_study(edit self, topic: Topic) -> Cash {
   @ledger.pay_fee(:you, due)
   @studied_today.push(topic)
   due
+}
+
+// Fails if any good would be refused in its turn. One good's own advice wouldn't do, since it would
+// go by the cash that's left after purchases that are never made.
+pub fn Game.check_all(self, action: Action) {
+  claim fails == is_too_much(self, Good.all, action)
+
+  match action {
+    :buy(count) => {
+      one_of_each = Price(Good.all.sum(good => good.cost))
+      affordable = @ledger.affordable(:you, one_of_each)
+      if count > affordable { fail Refusal.all_too_dear(one_of_each, affordable) }
+    }
+    :rule(rule) => if Good.all.any(good => not @accepts_rule(good, rule)) {
+      fail Refusal.nothing_for_all_to_follow
+    }
+    :study => {
+      fees = Good.all.sum(good => @fee_due(:good(good)))
+      if fees > @cash() { fail Refusal.all_fees_too_dear(fees) }
+    }
+    :price(_) | :unlist | :keep(_) => {}
+  }
+}
+
+// The goods together cost more than the player has, or one has no robot for the rule to follow.
+pub spec fn is_too_much(game: Game, goods: [Good], action: Action) -> Bool {
+  total_cents(game, goods, action) > game.cash().units
+    or (action is :rule(rule) and any good in goods { not can_follow(game.market(good), rule) })
+}
+
+pub spec fn total_cents(game: Game, goods: [Good], action: Action) -> Int {
+  goods.sum(good => action_cents(game, good, action))
+}
+
+pub spec fn action_cents(game: Game, good: Good, action: Action) -> Int {
+  match action {
+    :buy(count) => good.cost.units * count
+    :study => game.fee_due(:good(good)).units
+    else => 0
+  }
 }

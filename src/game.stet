@@ -76,7 +76,7 @@ spec fn starting_cents(market: Market) -> Int {
   market.shops().sum(shop => shop.starting_cash.units)
 }
 
-pub spec fn can_follow(market: Market, rule: Rule) -> Bool {
+spec fn can_follow(market: Market, rule: Rule) -> Bool {
   match rule.watch {
     :nobody => false
     :cheapest | :dearest => market.shops().size > 0
@@ -190,13 +190,13 @@ pub fn Game.play_day(edit self) -> List<Trading> {
 
   var tradings = List<Trading>()
   for at, edit market in @markets {
-    invariant tradings.size == at and tradings.sum(top_up_cents) == top_ups[..at].sum(cost_cents)
+    invariant tradings.size == at and tradings.sum(top_up_cents) == top_ups[..at].sum(spent_cents)
     invariant @ledger.cash(:you).units
-      == (old self).cash().units - top_ups.sum(cost_cents) + tradings.sum(player_takings)
+      == (old self).cash().units - top_ups.sum(spent_cents) + tradings.sum(player_takings)
     invariant every earlier, done in tradings {
       Int(done.good) == earlier
         and done.top_up == top_ups[earlier]
-        and tradings[..earlier].sum(top_up_cents) == top_ups[..earlier].sum(cost_cents)
+        and tradings[..earlier].sum(top_up_cents) == top_ups[..earlier].sum(spent_cents)
     }
 
     good = market.good
@@ -240,17 +240,17 @@ spec fn TopUp.fills(self, missing: Int, good: Good, cash: Int) -> Bool {
     and (@short == 0 or left < good.cost.units)
 }
 
-spec fn cost_cents(top_up: TopUp) -> Int { top_up.paid.units }
+spec fn spent_cents(top_up: TopUp) -> Int { top_up.paid.units }
 
 // Fills the player's standing orders, in the board's order.
 fn top_up_all(edit ledger: Ledger, levels: [Level; Good.all.size]) -> List<TopUp> {
   claim result.size == Good.all.size
   claim ledger.invested == old ledger.invested
   claim ledger.paid_by_shoppers == old ledger.paid_by_shoppers
-  claim ledger.cash(:you).units == (old ledger).cash(:you).units - result.sum(cost_cents)
+  claim ledger.cash(:you).units == (old ledger).cash(:you).units - result.sum(spent_cents)
   claim every good: Good {
     had = (old ledger).stock(:you, good)
-    cash = (old ledger).cash(:you).units - result[..Int(good)].sum(cost_cents)
+    cash = (old ledger).cash(:you).units - result[..Int(good)].sum(spent_cents)
     result[Int(good)].fills(levels[Int(good)] - had, good, cash)
       and ledger.stock(:you, good) == had + result[Int(good)].bought
   }
@@ -258,11 +258,11 @@ fn top_up_all(edit ledger: Ledger, levels: [Level; Good.all.size]) -> List<TopUp
   var top_ups = List<TopUp>()
   for at, good in Good.all {
     invariant top_ups.size == at
-    invariant ledger.cash(:you).units == (old ledger).cash(:you).units - top_ups.sum(cost_cents)
+    invariant ledger.cash(:you).units == (old ledger).cash(:you).units - top_ups.sum(spent_cents)
     invariant every each: Good {
       had = (old ledger).stock(:you, each)
       if Int(each) < at {
-        cash = (old ledger).cash(:you).units - top_ups[..Int(each)].sum(cost_cents)
+        cash = (old ledger).cash(:you).units - top_ups[..Int(each)].sum(spent_cents)
         top_ups[Int(each)].fills(levels[Int(each)] - had, each, cash)
           and ledger.stock(:you, each) == had + top_ups[Int(each)].bought
       } else {

@@ -1,8 +1,8 @@
 // A player who acts at random, for tests that need whole, busy seasons. It often matches a robot's
 // price, which makes ties, and lists very high, which makes bubbles and squeezes.
 import random { Rng }
-import ./commands { Action, Command }
-import ./game { Game }
+import ./commands { Command }
+import ./game { Action, Game }
 import ./goods { Good }
 import ./money { Price }
 import ./pricing { Listing, Rule, RuleRate, Watch }

@@ -2,8 +2,8 @@
 // the shoppers that were dealt, and shares no other code with the game. Keep it that way.
 import random { Rng }
 import ./cast
-import ./commands { Action, Command }
-import ./game { Game, Squeeze, Topic }
+import ./commands { Command }
+import ./game { Action, Game, Squeeze, Topic }
 import ./goods { Good }
 import ./market { Robot }
 import ./money { Price, Usd, dollars }

@@ -1,9 +1,12 @@
 // Answers each line that the player types. It uses no ports, so a test can play a whole season.
-import ./commands { Action, Command, Mistake }
-import ./game { Count, Game, Refusal, Topic, can_follow, fee, prize_price, season_days }
+import ./commands { Command, Mistake }
+import ./game {
+  Action, Count, Game, Refusal, Topic, action_cents, fee, is_too_much, prize_price, season_days,
+  total_cents,
+}
 import ./goods { Good }
 import ./market { Market }
-import ./money { Price, dollars }
+import ./money { dollars }
 import ./report
 import ./screens
 import ./studies
@@ -114,7 +117,7 @@ fn act(edit game: Game, good: Good, action: Action) -> Reply {
   claim if fails { identical(game, old game) }
   claim if succeeds {
     is_done(old game, game, good, action)
-      and game.cash().units == (old game).cash().units - cost_cents(old game, good, action)
+      and game.cash().units == (old game).cash().units - action_cents(old game, good, action)
   }
 
   claim every other: Good { other == good or is_left_alone(old game, game, other) }
@@ -162,7 +165,7 @@ fn act_on_all(edit game: Game, action: Action) -> Reply {
     game.cash().units == (old game).cash().units - total_cents(old game, Good.all, action)
   }
 
-  check_all(game, action)
+  game.check_all(action)
 
   var text = ""
   for at, good in Good.all {
@@ -180,24 +183,6 @@ fn act_on_all(edit game: Game, action: Action) -> Reply {
   }
 
   Reply { text }
-}
-
-spec fn cost_cents(game: Game, good: Good, action: Action) -> Int {
-  match action {
-    :buy(count) => good.cost.units * count
-    :study => game.fee_due(:good(good)).units
-    else => 0
-  }
-}
-
-spec fn total_cents(game: Game, goods: [Good], action: Action) -> Int {
-  goods.sum(good => cost_cents(game, good, action))
-}
-
-// The goods together cost more than the player has, or one has no robot for the rule to follow.
-spec fn is_too_much(game: Game, goods: [Good], action: Action) -> Bool {
-  total_cents(game, goods, action) > game.cash().units
-    or (action is :rule(rule) and any good in goods { not can_follow(game.market(good), rule) })
 }
 
 spec fn is_left_alone(before: Game, after: Game, good: Good) -> Bool {
@@ -220,28 +205,6 @@ spec fn is_done(before: Game, after: Game, good: Good, action: Action) -> Bool {
       :unlist => after.asking(good) is none
       else => after.asking(good) == before.asking(good)
     }
-}
-
-// Fails if any good would be refused in its turn. One good's own advice wouldn't do, since it would
-// go by the cash that's left after purchases that are never made.
-fn check_all(game: Game, action: Action) {
-  claim fails == is_too_much(game, Good.all, action)
-
-  match action {
-    :buy(count) => {
-      one_of_each = Price(Good.all.sum(good => good.cost))
-      affordable = game.ledger.affordable(:you, one_of_each)
-      if count > affordable { fail Refusal.all_too_dear(one_of_each, affordable) }
-    }
-    :rule(rule) => if Good.all.any(good => not game.accepts_rule(good, rule)) {
-      fail Refusal.nothing_for_all_to_follow
-    }
-    :study => {
-      fees = Good.all.sum(good => game.fee_due(:good(good)))
-      if fees > game.cash() { fail Refusal.all_fees_too_dear(fees) }
-    }
-    :price(_) | :unlist | :keep(_) => {}
-  }
 }
 
 fn stock_warning(game: Game, good: Good) -> Str {
