@@ -1,12 +1,10 @@
 // Answers each line that the player types. It uses no ports, so a test can play a whole season.
+import ./actions
 import ./commands { Command, Mistake }
-import ./game {
-  Action, Count, Game, Refusal, Topic, action_cents, fee, is_too_much, prize_price, season_days,
-  total_cents,
-}
-import ./goods { Good }
+import ./game { Count, Game, Refusal, Topic, fee, prize_price, season_days }
 import ./market { Market }
 import ./money { dollars }
+import ./replies
 import ./report
 import ./screens
 import ./studies
@@ -86,7 +84,7 @@ pub fn respond(edit game: Game, line: Str) -> Reply {
   obey(edit game, commands.parse(line)) catch e {
     say(match e {
       Mistake(mistake) => mistake.advice
-      Refusal(refusal) => explain(refusal)
+      Refusal(refusal) => replies.advice(refusal)
     })
   }
 }
@@ -97,137 +95,27 @@ fn obey(edit game: Game, command: Command) -> Reply {
   claim if fails { identical(game, old game) }
 
   match command {
-    :act(good, action) => act(edit game, good, action)
-    :act_on_all(action) => act_on_all(edit game, action)
+    :act(good, action) => {
+      receipt = actions.act(edit game, good, action)
+      say(replies.acted(game, action, receipt))
+    }
+    :act_on_all(action) => {
+      receipts = actions.act_on_all(edit game, action)
+      say(receipts.map(receipt => replies.acted(game, action, receipt)).join("\n"))
+    }
     :buy_from(robot, count) => {
       price = game.buy_from(robot, count)
-      bought = game.good_of(robot).counted(count)
-      say("Bought {bought} from {robot.title} for {dollars(price * count)}. {cash_left(game)}")
+      say(replies.bought_from(game, robot, count, price))
     }
-    :study_robot(robot) => study(edit game, :robot(robot))
+    :study_robot(robot) => {
+      paid = game.pay_to_study(:robot(robot))
+      say(replies.studied_robot(game, robot, paid))
+    }
     :next(days) => play_days(edit game, days)
     :look => Reply { text: screens.board(game) }
     :help => say(help())
     :quit => close(game)
   }
-}
-
-fn act(edit game: Game, good: Good, action: Action) -> Reply {
-  claim fails == is_too_much(old game, [good], action)
-  claim if fails { identical(game, old game) }
-  claim if succeeds {
-    is_done(old game, game, good, action)
-      and game.cash().units == (old game).cash().units - action_cents(old game, good, action)
-  }
-
-  claim every other: Good { other == good or is_left_alone(old game, game, other) }
-  claim game.markets == old game.markets
-
-  match action {
-    :buy(count) => {
-      game.buy_wholesale(good, count)
-      say("Bought {good.counted(count)} for {dollars(good.cost * count)}. {cash_left(game)}")
-    }
-    :price(price) => {
-      game.set_price(good, price)
-      say("Your {good.plural} will be listed at {dollars(price)}.{stock_warning(game, good)}")
-    }
-    :rule(rule) => {
-      game.set_rule(good, rule)
-      price = game.price(good) else panic("a rule that's set has a robot to follow")
-      listed = "Your {good.plural} will be listed at {dollars(price)} tomorrow, by your rule."
-      say(listed + stock_warning(game, good))
-    }
-    :unlist => {
-      game.set_price(good, none)
-      say("Your {good.plural} won't be listed.")
-    }
-    :keep(level) => {
-      game.keep(good, level)
-      if level == 0 { return say("Your {good.plural} won't be topped up.") }
-      say("Your {good.plural} will be topped up to {level.with_commas()} as each day begins.")
-    }
-    :study => study(edit game, :good(good))
-  }
-}
-
-fn act_on_all(edit game: Game, action: Action) -> Reply {
-  // It's refused just when some good would be in its turn, and then nothing is done for any.
-  claim fails == is_too_much(old game, Good.all, action)
-  claim if fails { identical(game, old game) }
-
-  // Each good gets the whole of it, and the player pays for just that.
-  claim if succeeds {
-    every good: Good { is_done(old game, game, good, action) }
-  }
-
-  claim if succeeds {
-    game.cash().units == (old game).cash().units - total_cents(old game, Good.all, action)
-  }
-
-  game.check_all(action)
-
-  var text = ""
-  for at, good in Good.all {
-    invariant game.cash().units
-      == (old game).cash().units - total_cents(old game, Good.all[..at], action)
-    invariant every each: Good {
-      if Int(each) < at {
-        is_done(old game, game, each, action)
-      } else {
-        is_left_alone(old game, game, each)
-      }
-    }
-
-    text.add(act(edit game, good, action).text)
-  }
-
-  Reply { text }
-}
-
-spec fn is_left_alone(before: Game, after: Game, good: Good) -> Bool {
-  after.ledger.stock(:you, good) == before.ledger.stock(:you, good)
-    and after.level(good) == before.level(good)
-    and after.fee_due(:good(good)) == before.fee_due(:good(good))
-    and after.asking(good) == before.asking(good)
-}
-
-// The good's stock, price, standing order and study are as the action should leave them.
-spec fn is_done(before: Game, after: Game, good: Good, action: Action) -> Bool {
-  bought = if action is :buy(count) { count } else { 0 }
-  after.ledger.stock(:you, good) == before.ledger.stock(:you, good) + bought
-    and after.level(good) == (if action is :keep(level) { level } else { before.level(good) })
-    and after.fee_due(:good(good))
-      == (if action is :study { 0 } else { before.fee_due(:good(good)) })
-    and match action {
-      :price(price) => after.asking(good) is some(:fixed(asked)) and asked == price
-      :rule(rule) => after.asking(good) is some(:rule(asked)) and asked == rule
-      :unlist => after.asking(good) is none
-      else => after.asking(good) == before.asking(good)
-    }
-}
-
-fn stock_warning(game: Game, good: Good) -> Str {
-  if game.ledger.stock(:you, good) > 0 or game.level(good) > 0 { return "" }
-  " You have none, so you'll buy one for each order."
-}
-
-fn cash_left(game: Game) -> Text { "You have {dollars(game.cash())}." }
-
-fn study(edit game: Game, topic: Topic) -> Reply {
-  charged = game.pay_to_study(topic)
-  findings = match topic {
-    :good(good) => studies.price_history(game.market(good))
-    :robot(robot) => studies.robot_ratios(game.market(game.good_of(robot)), robot)
-  }
-
-  receipt = if charged == 0 {
-    "You've already paid for this today."
-  } else {
-    "That cost {dollars(charged)}."
-  }
-
-  say("{findings}{receipt} {cash_left(game)}")
 }
 
 fn play_days(edit game: Game, days: Count) -> Reply {
@@ -262,20 +150,3 @@ fn play_days(edit game: Game, days: Count) -> Reply {
 
 // The report gives the formulas away, so nothing can be played after it.
 pub fn close(game: Game) -> Reply { Reply { text: report.closing_report(game), is_last: true } }
-
-fn explain(refusal: Refusal) -> Text {
-  match refusal {
-    :too_dear(each, affordable) =>
-      "At {dollars(each)} each, you can afford {affordable.with_commas()}."
-    :fee_too_dear(price) => "That study costs {dollars(price)}, which is more than you have."
-    :short_of_stock(robot, stock) => "{robot.title} has {stock.with_commas()} in stock."
-    :not_trading(seller) => "There's no robot called {seller.title} this season."
-    :nothing_to_follow(good) =>
-      "Your rule has to follow a robot that sells {good.plural}. Type look to see their names."
-    :all_too_dear(one_of_each, affordable) => "At {dollars(one_of_each)} for one of each good, you can afford {affordable.with_commas()} of each."
-    :all_fees_too_dear(fees) =>
-      "Studying all the goods would cost {dollars(fees)}, which is more than you have."
-    :nothing_for_all_to_follow =>
-      "No robot sells every good, so a rule for all has to follow cheapest or dearest."
-  }
-}

@@ -1,3 +1,4 @@
+import ./goods { Good }
 import ./market { price_of }
 import ./money { Cash, Price }
 
