@@ -8,7 +8,8 @@ limits src/main.stet
   only src/report may use src/market.Market.revealed_robots
   // No screen may run a copy of the game ahead, to see tomorrow's prices.
   only src/game may use src/market.Market.post
-  only src/session may use src/game.Game.play_day
+  only src/runs may use src/game.Game.play_day
+  only src/session may use src/runs.play_days
   // Starting cash is only handed out by the game, which is proved to do that before day 1 alone.
   only src/game may use src/ledger.Ledger.invest
   // Shoppers' money only comes in through the code that's proved to keep to their budgets.

@@ -1,3 +1,4 @@
+import ./guide
 import ./market { Robot, Shop }
 import ./pricing { Formula }
 import ./session
@@ -149,7 +150,7 @@ fn twin_game(is_second: Bool) -> Game {
 
 test "until the report, nothing tells apart two seasons that differ only in their formulas" {
   var one = twin_game(false), other = twin_game(true)
-  expect session.welcome(one) == session.welcome(other)
+  expect guide.welcome(one) == guide.welcome(other)
 
   daily: List<Text> = ["help", "look", "what", "buy 9 from acme", "buy 1 from vellum"]
   errand: Text =

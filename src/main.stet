@@ -2,6 +2,7 @@
 import cli
 import io
 import ./game { Game }
+import ./guide
 import ./market { Market }
 import ./session
 
@@ -19,7 +20,7 @@ fn play(seed: Int) {
   }
 
   var game = Game(seed), input = io.stdin()
-  io.write_stdout(session.welcome(game))
+  io.write_stdout(guide.welcome(game))
   loop {
     reply = match input.read_line() {
       some(line) => session.respond(edit game, line.utf8_lossy())

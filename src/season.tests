@@ -5,6 +5,7 @@ import ./cast
 import ./commands { Command }
 import ./game { Action, Game, Squeeze, Topic }
 import ./goods { Good }
+import ./guide
 import ./market { Robot }
 import ./money { Price, Usd, dollars }
 import ./pricing { Formula, Rule, Watch }
@@ -405,7 +406,7 @@ fn Model.check_days(self, reply: session.Reply, first_day: Int, days: Int) {
 // Returns the model as it ended.
 fn play_both(seed: Int, evening: fn(edit Rng, Game) -> List<Command>) -> Model {
   var game = Game(seed), model = Model(seed), rng = random.new(seed)
-  expect printed_board(session.welcome(game)) == model.board()
+  expect printed_board(guide.welcome(game)) == model.board()
   while not game.is_over() {
     for command in evening(edit rng, game) {
       tomorrow = model.day + 1

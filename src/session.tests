@@ -80,7 +80,7 @@ test "any line gets an answer in whole lines" (line: Text) {
 }
 
 test "the formulas are told only in the last reply" (seed: Int, quits_early: Bool) {
-  var game = Game(seed), shown = welcome(game)
+  var game = Game(seed), shown = guide.welcome(game)
   robots = game.markets.flat_map(market => market.shops().map(shop => "study {shop.seller.name}"))
   for line in ["help", "look", "study pencil"] + robots.first_items(6) + List.filled(29, "next") {
     reply = respond(edit game, line)
@@ -367,11 +367,12 @@ test "a bad rule, standing order or run of days is refused with advice, and chan
 }
 
 test "the help has the commands that run the stall" {
-  expect help().contains(each("0.95 x cheapest", "min 1.00", "max 3.00", "keep 7", "next 5"))
+  expect guide.help().contains(each("0.95 x cheapest", "min 1.00", "max 3.00", "keep 7", "next 5"))
 }
 
 test "the help says that all may stand for a good" {
-  expect help().contains("In place of a good you may write all") and help().contains("keep 7 all")
+  expect guide.help().contains("In place of a good you may write all")
+    and guide.help().contains("keep 7 all")
 }
 
 test "a count with all is for each good" {
