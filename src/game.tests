@@ -1,5 +1,6 @@
 import ./guide
 import ./market { Robot, Shop }
+import ./playing { lines_with, play }
 import ./pricing { Formula }
 import ./session
 
@@ -199,7 +200,6 @@ test "once the last real item is gone, that's the reason for each canceled order
   game.set_price(:ruler, 1.00)
 
   // The first of the seven shoppers gets it, and the rest all try the player's stall.
-  lines = session.respond(edit game, "next").text.lines().map(line => copy line)
-  expect lines.filter(line => line.starts_with("ruler: You"))
+  expect lines_with(play(edit game, ["next"]), "ruler: You")
     == ["ruler: You canceled 6 orders: nobody had a real one."]
 }

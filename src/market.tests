@@ -1,9 +1,7 @@
+import ./playing { prices_of }
+
 fn robot(seller: Seller, formula: Formula) -> Robot {
   Robot { shop: Shop { seller, stars: 3, shelf: 0, starting_cash: 0 }, formula }
-}
-
-fn Market.prices(self, seller: Seller) -> List<Price> {
-  @history.filter_map(listings => price_of(listings, seller))
 }
 
 test "two robots that follow each other spiral up, and crash" {
@@ -12,8 +10,8 @@ test "two robots that follow each other spiral up, and crash" {
     robot(:nib, Formula { watch: :rival(:acme), rate: 0.99, home: 1.00 }),
   ])
   for _ in 0..7 { market.post(none) }
-  expect market.prices(:acme) == [1.00, 1.98, 1.98, 3.92, 3.92, 1.00, 1.00, 1.98]
-  expect market.prices(:nib) == [0.99, 0.99, 1.96, 1.96, 3.88, 3.88, 0.99, 0.99]
+  expect prices_of(market, :acme) == [1.00, 1.98, 1.98, 3.92, 3.92, 1.00, 1.00, 1.98]
+  expect prices_of(market, :nib) == [0.99, 0.99, 1.96, 1.96, 3.88, 3.88, 0.99, 0.99]
 }
 
 test "a robot answers the player's price a day late" {
@@ -22,8 +20,8 @@ test "a robot answers the player's price a day late" {
   market.post(:fixed(2.00))
   market.post(none)
   market.post(none)
-  expect market.prices(:acme) == [5.00, 5.00, 1.80, 5.00]
-  expect market.prices(:you) == [2.00]
+  expect prices_of(market, :acme) == [5.00, 5.00, 1.80, 5.00]
+  expect prices_of(market, :you) == [2.00]
 }
 
 test "the player's rule answers a robot's price a day late" {
@@ -32,6 +30,6 @@ test "the player's rule answers a robot's price a day late" {
     market.post(:rule(pricing.Rule { watch: :rival(:acme), rate: 2, max: 10.00 }))
   }
 
-  expect market.prices(:acme) == [1.00, 1.00, 6.00, 6.00, 30.00]
-  expect market.prices(:you) == [2.00, 2.00, 10.00, 10.00]
+  expect prices_of(market, :acme) == [1.00, 1.00, 6.00, 6.00, 30.00]
+  expect prices_of(market, :you) == [2.00, 2.00, 10.00, 10.00]
 }

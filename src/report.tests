@@ -1,8 +1,8 @@
 import random { Rng }
 import ./commands { Command }
 import ./goods { Good }
-import ./market { price_of }
 import ./money { Price }
+import ./playing { after, prices_of }
 import ./pricing { Rule, RuleRate, Watch }
 import ./restless
 import ./sellers { Seller }
@@ -40,35 +40,21 @@ expect [rank(20), rank(20.01), rank(200)] == ["Blunt Pencil", "Honest Stationer"
 expect [rank(199.99), rank(999.99), rank(1000), rank(9999.99), rank(10_000)]
   == ["Honest Stationer", "Sharp Pencil", "Robot Whisperer", "Robot Whisperer", "Bubble Baron"]
 
-fn game_after(lines: [Str]) -> Game {
-  var game = Game(1)
-  for line in lines { _ = session.respond(edit game, line) }
-  game
-}
-
-fn result_after(lines: [Str]) -> List<Text> { result_lines(game_after(lines)) }
-
 test "the result tells of the best squeeze, and of the cash" {
-  expect result_after(["buy 1 ruler"])[3..] == [
+  expect result_lines(after(["buy 1 ruler"]).game)[3..] == [
     "  You opened with $20.00. You close with $19.10.",
     "  Rank: Blunt Pencil. To try this market again, run with --seed 1.",
   ]
 
   // Blotter crashes from $22.21 on day 1, and Kraft from $233.78 on day 3.
-  expect result_after([
-    "buy 1 eraser",
-    "price eraser 19",
-    "buy 1 notebook",
-    "price notebook 140",
-    "next",
-    "unlist eraser",
-    "next",
-    "next",
-  ])[1..3]
-    == [
-      "  You made 2 squeezes. In the best, Kraft paid you $140.00 on day 3.",
-      "  You opened with $20.00. You close with $177.20.",
-    ]
+  lines = [
+    "buy 1 eraser", "price eraser 19", "buy 1 notebook", "price notebook 140", "next",
+    "unlist eraser", "next", "next",
+  ]
+  expect result_lines(after(lines).game)[1..3] == [
+    "  You made 2 squeezes. In the best, Kraft paid you $140.00 on day 3.",
+    "  You opened with $20.00. You close with $177.20.",
+  ]
 }
 
 // The lines about each bubble, in a report or a part of one.
@@ -82,9 +68,13 @@ fn told_bubbles(report: Str) -> List<List<Text>> {
   told
 }
 
+fn bubbles_of(good: Good, game: Game) -> List<List<Text>> {
+  told_bubbles(market_lines(game.market(good)).join("\n"))
+}
+
 test "a bubble's loop is told even if its peak was copied straight from the player" {
   // The first price goes round the loop until day 19. The second makes the peak, and crashes.
-  var game = game_after(["price pencil 1000", "n", "price pencil 1,200,000", "n", "unlist pencil"])
+  var game = after(["price pencil 1000", "n", "price pencil 1,200,000", "n", "unlist pencil"]).game
   for _ in 0..20 { _ = game.play_day() }
   told = told_bubbles(closing_report(game))[1]
   expect told[0] == "Bubble: Legible reached $2,700,000.00 on day 3. It was gone by day 20."
@@ -92,32 +82,24 @@ test "a bubble's loop is told even if its peak was copied straight from the play
 }
 
 test "a bubble starts with the first price that fed it, even if a later one made its peak" {
-  var game = game_after(["price ruler 100"])
+  var game = after(["price ruler 100"]).game
   for _ in 0..25 { _ = game.play_day() }
   game.set_price(:ruler, 101.00)
   for _ in 0..5 { _ = game.play_day() }
-  told = told_bubbles(market_lines(game.market(:ruler)).join("\n"))[0]
+  told = bubbles_of(:ruler, game)[0]
   expect told[0] == "Bubble: Foolscap reached $125.24 on day 27. It lasted to the close."
   expect told[1] == "Start: you asked $100.00 on day 1."
   expect told[2..]
     == ["Push to the peak: you asked $101.00 on day 26.", "No full loop: Foolscap copied you."]
 }
 
-fn ruler_bubbles_after(lines: [Str]) -> List<List<Text>> {
-  told_bubbles(market_lines(game_after(lines).market(:ruler)).join("\n"))
-}
-
-fn my_ruler_prices(game: Game) -> List<Price> {
-  game.market(:ruler).history.filter_map(listings => price_of(listings, :you))
-}
-
 test "a loop through my rule is told, whatever has become of the rule since" {
-  game = game_after(["price ruler 2 x Foolscap", "next 6", "price ruler 50", "next"])
-  expect my_ruler_prices(game) == [9.88, 9.88, 24.50, 24.50, 60.76, 60.76, 50.00]
+  game = after(["price ruler 2 x Foolscap", "next 6", "price ruler 50", "next"]).game
+  expect prices_of(game.market(:ruler), :you) == [9.88, 9.88, 24.50, 24.50, 60.76, 60.76, 50.00]
   expect closing_report(game).contains("You close with $26.22.")
 
   since = each("price ruler 50", "unlist ruler", "price ruler 3 x Ream")
-  expect ruler_bubbles_after(["price ruler 2 x Foolscap", "next 6", since, "next"]) == [
+  expect bubbles_of(:ruler, after(["price ruler 2 x Foolscap", "next 6", since, "next"]).game) == [
     [
       "Bubble: Foolscap reached $75.34 on day 6. It lasted to the close.",
       "Start: Ream asked $3.98 on day -1.",
@@ -128,8 +110,9 @@ test "a loop through my rule is told, whatever has become of the rule since" {
 
 test "a price that's held at a bound is a start" {
   bound = each("100 x Foolscap max 100", "0.01 x Foolscap min 100")
-  expect my_ruler_prices(game_after(["price ruler {bound}", "next 3"])) == [100.00, 100.00, 100.00]
-  expect ruler_bubbles_after(["price ruler {bound}", "next 3"]) == [
+  game = after(["price ruler {bound}", "next 3"]).game
+  expect prices_of(game.market(:ruler), :you) == [100.00, 100.00, 100.00]
+  expect bubbles_of(:ruler, game) == [
     [
       "Bubble: Foolscap reached $124.00 on day 2. It lasted to the close.",
       "Start: you asked $100.00 on day 1.",
@@ -139,18 +122,20 @@ test "a price that's held at a bound is a start" {
 }
 
 test "a price that's exactly on a bound was copied" {
-  told = ruler_bubbles_after(["price ruler 10 x Ream {each("min", "max")} 39.80", "next 2"])
+  told =
+    bubbles_of(:ruler, after(["price ruler 10 x Ream {each("min", "max")} 39.80", "next 2"]).game)
   expect told[0][1..]
     == ["Start: Ream asked $3.98 on day 0.", "No full loop: Foolscap copied you, who copied Ream."]
 }
 
 test "a typed price isn't traced through a rule that I set later, though that gives the same" {
-  told = ruler_bubbles_after(["price ruler 39.80", "next", "price ruler 10 x Ream", "next"])
+  told =
+    bubbles_of(:ruler, after(["price ruler 39.80", "next", "price ruler 10 x Ream", "next"]).game)
   expect told[0][1..] == ["Start: you asked $39.80 on day 1.", "No full loop: Foolscap copied you."]
 }
 
 test "my rule's own prices don't make a bubble" {
-  expect ruler_bubbles_after(["price ruler 10 x Ream", "next"]).is_empty()
+  expect bubbles_of(:ruler, after(["price ruler 10 x Ream", "next"]).game).is_empty()
 }
 
 test "a loop may begin with me" {
@@ -164,12 +149,8 @@ test "a loop may begin with me" {
     == "    Loop: you copied Nib, who copied you, x5.000 every 2 days."
 }
 
-fn pencil_bubbles_after(lines: [Str]) -> List<List<Text>> {
-  told_bubbles(market_lines(game_after(lines).market(:pencil)).join("\n"))
-}
-
 test "the robots' loop that built a bubble is told, though my own made its peak" {
-  expect pencil_bubbles_after(["next 18", "price pencil 1 x Legible", "next 5"]) == [
+  expect bubbles_of(:pencil, after(["next 18", "price pencil 1 x Legible", "next 5"]).game) == [
     [
       "Bubble: Legible reached $1,286,588.97 on day 22. It lasted to the close.",
       "Start: Octavo asked $3.05 on day -10.",
@@ -180,7 +161,7 @@ test "the robots' loop that built a bubble is told, though my own made its peak"
 }
 
 test "a loop that goes round many times, from either robot, is told once" {
-  expect pencil_bubbles_after(["next 23"]) == [
+  expect bubbles_of(:pencil, after(["next 23"]).game) == [
     [
       "Bubble: Legible reached $1,282,218.28 on day 21. It lasted to the close.",
       "Start: Octavo asked $3.05 on day -10.",
@@ -191,7 +172,7 @@ test "a loop that goes round many times, from either robot, is told once" {
 
 test "loops are told in the order in which each first rose" {
   lines = ["price pencil 2 x Octavo", "next 4", "price pencil 3 x Legible", "next 4"]
-  expect pencil_bubbles_after(lines) == [
+  expect bubbles_of(:pencil, after(lines).game) == [
     [
       "Bubble: Legible reached $80,281.13 on day 8. It lasted to the close.",
       "Start: Octavo asked $3.05 on day -10.",
@@ -204,24 +185,20 @@ test "loops are told in the order in which each first rose" {
 
 test "a loop that only let the air out isn't told as the cause" {
   lines = ["price ruler 300", "next", "price ruler 0.1 x Foolscap", "next", "next", "next", "next"]
-  expect ruler_bubbles_after(lines) == [
+  expect bubbles_of(:ruler, after(lines).game) == [
     [
       "Bubble: Foolscap reached $372.00 on day 2. It was gone by day 5.",
       "Start: you asked $300.00 on day 1.",
       "No rising loop: Foolscap copied you.",
     ],
   ]
-  expect ruler_bubbles_after(["price ruler 300", "next 2"])[0].last()
+  expect bubbles_of(:ruler, after(["price ruler 300", "next 2"]).game)[0].last()
     == "No full loop: Foolscap copied you."
 }
 
 test "a loop that rose and then fell is told once, as it rose" {
-  [told] = ruler_bubbles_after([
-    "price ruler 2 x Foolscap",
-    "next 6",
-    "price ruler 0.5 x Foolscap",
-    "next 4",
-  ]) else panic("expected one")
+  lines = ["price ruler 2 x Foolscap", "next 6", "price ruler 0.5 x Foolscap", "next 4"]
+  [told] = bubbles_of(:ruler, after(lines).game) else panic("expected one")
   expect told.filter(line => line.starts_with("Loop: "))
     == ["Loop: Foolscap copied you, who copied Foolscap, x2.480 every 2 days."]
 }
@@ -235,14 +212,14 @@ test "a lap that rose by one cent is told as a loop, and one that fell by a cent
     ),
     ("0.8064", "$124.00 on day 2", "No rising loop: Foolscap copied you."),
   )
-  expect ruler_bubbles_after(["price ruler 100", "next", "price ruler {rate} x Foolscap", "next 4"])
-    == [
-      [
-        "Bubble: Foolscap reached {peak}. It was gone by day 5.",
-        "Start: you asked $100.00 on day 1.",
-        loop_line,
-      ],
-    ]
+  game = after(["price ruler 100", "next", "price ruler {rate} x Foolscap", "next 4"]).game
+  expect bubbles_of(:ruler, game) == [
+    [
+      "Bubble: Foolscap reached {peak}. It was gone by day 5.",
+      "Start: you asked $100.00 on day 1.",
+      loop_line,
+    ],
+  ]
 }
 
 // What follows works the bubbles out again from NOTES.md, with none of the game's code for that.
@@ -465,7 +442,7 @@ test "each bubble is told in full, whatever the player lists" (seed: Int, good: 
   }
 
   market = game.market(good)
-  told = told_bubbles(market_lines(market).join("\n"))
+  told = bubbles_of(good, game)
   trails = inflated_trails(market, Map())
   for _, group in trails.group_by(trail => bubble_key(trail, trails)) {
     expect told.any(lines => is_told_by(lines, group, market.history.size))

@@ -8,6 +8,7 @@ import ./goods { Good }
 import ./guide
 import ./market { Robot }
 import ./money { Price, Usd, dollars }
+import ./playing { lines_with, my_cancellations }
 import ./pricing { Formula, Rule, Watch }
 import ./restless
 import ./sellers { Seller }
@@ -367,12 +368,6 @@ fn printed_board(reply: Str) -> List<Text> {
   rest.cut_text("Your stall:").0.lines().map(single_spaced)
 }
 
-fn printed_cancellations(reply: Str) -> List<Text> {
-  reply.lines()
-    .filter(line => line.contains(": You ") and line.contains("cancel"))
-    .map(line => copy line)
-}
-
 fn printed_restocking(reply: Str) -> List<Text> {
   reply.lines()
     .filter(line => line.contains("restocked") or line.contains("afford"))
@@ -386,9 +381,8 @@ fn Model.check_days(self, reply: session.Reply, first_day: Int, days: Int) {
   expect news.size == played
   for at, text in news {
     expect text.starts_with("{first_day + at} ===\n")
-    expect printed_cancellations(text) == @cancellations(first_day + at)
-    expect text.lines().filter(line => line.contains("pay you")).map(line => copy line)
-      == @robot_cancellations(first_day + at)
+    expect my_cancellations(text) == @cancellations(first_day + at)
+    expect lines_with(text, "pay you") == @robot_cancellations(first_day + at)
     expect printed_restocking(text)
       == @restocking_news.filter(told => told.0 == first_day + at).map(told => told.1)
   }

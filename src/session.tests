@@ -1,6 +1,7 @@
 import ./goods { Good }
-import ./market { price_of }
-import ./money { Cash, Price }
+import ./playing {
+  Played, after, after_ruler_squeezes, lines_with, my_cancellations, play, prices_of,
+}
 
 test "a line that's refused is explained, and changes nothing" {
   (line, answer) = each(
@@ -34,7 +35,7 @@ test "a line with several mistakes, or a word for a number, gets one piece of ad
     ("buy ten from Tally", "The number to buy has to be a whole number, 1 or more."),
     ("study all now", "Try: study pencil, or study ROBOT."),
   )
-  expect reply_after([line]) == "{advice}\n"
+  expect after([line]).reply == "{advice}\n"
 }
 
 test "each evening command says what it did, and what it cost" {
@@ -66,7 +67,7 @@ test "a study is of the good or the robot that was paid for" {
 
 test "a robot's study has a column for me, and shows the reset that my price caused" {
   lines =
-    reply_after(["price ruler 1000", "next 2", "study Foolscap"]).lines().map(line => copy line)
+    after(["price ruler 1000", "next 2", "study Foolscap"]).reply.lines().map(line => copy line)
   expect lines[1] == "DAY  PRICE     You  Jotter    Ream  cheapest  dearest"
   expect lines[10..12] == [
     "  1  $4.94       -  x1.350  x1.241    x1.350   x1.241",
@@ -100,77 +101,63 @@ test "a good that's typed in place of a robot isn't said not to be a good" {
     == "That isn't a robot. Type look to see their names.\n"
 }
 
-// Plays a new game. Returns the last reply's lines about the player's canceled orders, and the
-// cash.
-fn cancellations_after(seed: Int, lines: [Str]) -> (List<Text>, Cash) {
-  var game = Game(seed), reply = ""
-  for line in lines { reply = respond(edit game, line).text }
-  told = reply.lines().filter(line => line.contains(": You ") and line.contains("cancel"))
-  (told.map(line => "{line}"), game.cash())
-}
-
 test "an item that costs more than I asked is blamed on my prices, whether or not I have cash" {
-  told: List<Text> = [
-    "pencil: You canceled 5 orders: Tally wanted $2.50, more than you asked today or yesterday.",
-  ]
-  expect cancellations_after(1, ["price pencil 1.00", "next"]) == (told, 20.00)
-  expect cancellations_after(1, ["buy 10 staplers", "price pencil 1.00", "next"]) == (told, 0)
+  is_broke = each(false, true)
+  var game = if is_broke { after(["buy 10 staplers"]).game } else { Game(1) }
+  reply = play(edit game, ["price pencil 1.00", "next"])
+  expect game.cash() == (if is_broke { 0 } else { 20.00 })
+    and my_cancellations(reply) == [
+      "pencil: You canceled 5 orders: Tally wanted $2.50, more than you asked today or yesterday.",
+    ]
 }
 
 test "yesterday's price allows one loss, and the orders after it are blamed on that" {
-  expect cancellations_after(1, ["price pencil 2.50", "next"]) == ([], 20.00)
-  (told, cash) = cancellations_after(1, ["price pencil 2.50", "next", "price pencil 1.00", "next"])
-  expect cash == 18.50
-    and told == [
+  var game = Game(1)
+  expect my_cancellations(play(edit game, ["price pencil 2.50", "next"])).is_empty()
+  expect game.cash() == 20.00
+  reply = play(edit game, ["price pencil 1.00", "next"])
+  expect game.cash() == 18.50
+    and my_cancellations(reply) == [
       "pencil: You canceled 6 orders: Tally wanted $2.50, and you had already taken today's loss.",
     ]
 }
 
 test "my prices are blamed when yesterday's was a cent too low" {
-  (told, cash) = cancellations_after(1, ["price pencil 2.49", "next", "price pencil 1.00", "next"])
-  expect cash == 20.00
-    and told == [
+  Played { game, reply } = after(["price pencil 2.49", "next", "price pencil 1.00", "next"])
+  expect game.cash() == 20.00
+    and my_cancellations(reply) == [
       "pencil: You canceled 7 orders: Tally wanted $2.50, more than you asked today or yesterday.",
     ]
 }
 
 test "cash is blamed when I'm a cent short" {
-  (told, cash) = cancellations_after(1, [
-    "buy 37 pencils", "price ruler 100", "next", "price ruler 2.15", "next",
-  ])
-  expect cash == 1.50
-    and told == [
+  Played { game, reply } =
+    after(["buy 37 pencils", "price ruler 100", "next", "price ruler 2.15", "next"])
+  expect game.cash() == 1.50
+    and my_cancellations(reply) == [
       "ruler: You canceled 3 orders: Jotter wanted $3.66, and you didn't have the cash.",
       "ruler: You canceled 1 order: Ream wanted $3.98, and you didn't have the cash.",
     ]
 }
 
 test "cash isn't blamed when today's loss took the last of it" {
-  (told, cash) = cancellations_after(1, [
-    "buy 37 pencils", "price ruler 100", "next", "price ruler 2.16", "next",
-  ])
-  expect cash == 0
-    and told == [
+  Played { game, reply } =
+    after(["buy 37 pencils", "price ruler 100", "next", "price ruler 2.16", "next"])
+  expect game.cash() == 0
+    and my_cancellations(reply) == [
       "ruler: You canceled 2 orders: Jotter wanted $3.66, and you had already taken today's loss.",
       "ruler: You canceled 1 order: Ream wanted $3.98, and you had already taken today's loss.",
     ]
 }
 
 test "an item that costs more than I asked is blamed on my prices even after today's loss" {
-  (told, cash) =
-    cancellations_after(2, ["price notebook 4.80", "next", "price notebook 1.00", "next"])
-  expect cash == 16.44
-    and told == [
+  Played { game, reply } =
+    after(["price notebook 4.80", "next", "price notebook 1.00", "next"], seed: 2)
+  expect game.cash() == 16.44
+    and my_cancellations(reply) == [
       "notebook: You canceled 3 orders: Tally wanted $4.68, and you had already taken today's loss.",
       "notebook: You canceled 2 orders: Gumdrop wanted $5.03, more than you asked today or yesterday.",
     ]
-}
-
-// Plays season 1, and returns the last reply.
-fn reply_after(lines: [Str]) -> Text {
-  var game = Game(1), reply = ""
-  for line in lines { reply = respond(edit game, line).text }
-  reply
 }
 
 test "a run of days has each day's news, and just the last board" {
@@ -179,43 +166,39 @@ test "a run of days has each day's news, and just the last board" {
     news.add(respond(edit game, "next").text.cut_text("\nGOOD").0)
   }
 
-  expect reply_after([each("next 3", "n 3")]) == "{news}\n{screens.board(game)}"
+  expect after([each("next 3", "n 3")]).reply == "{news}\n{screens.board(game)}"
 }
 
 test "a run of days ends with the season" {
-  reply = reply_after([each("next 99", "next 30", "next 9,223,372,036,854,775,807")])
+  reply = after([each("next 99", "next 30", "next 9,223,372,036,854,775,807")]).reply
   expect reply.count("=== Day") == 30 and reply.count("Your stall:") == 1
   expect reply.contains("You close with $20.00.") and not reply.contains("Stopped")
 }
 
 test "a canceled order stops a run of days" {
-  reply = reply_after(["price pencil 1.00", "next 1000"])
+  reply = after(["price pencil 1.00", "next 1000"]).reply
   expect reply.contains("\n\nStopped after 1 of 1,000 days.\nGOOD")
   expect reply.contains("Evening of day 1 ")
 }
 
 test "a loss stops a run of days, though every order was filled" {
-  reply = reply_after(["price pencil 2.50", "next", "buy 6 pencils", "price pencil 1", "next 2"])
+  reply = after(["price pencil 2.50", "next", "buy 6 pencils", "price pencil 1", "next 2"]).reply
   expect reply.contains("pencil: You sold 1 pencil at $1.00, had none, and paid Tally $2.50")
   expect reply.contains("Stopped after 1 of 2 days.") and not reply.contains("You canceled")
 }
 
 test "a setback on the last day of a run, or of the season, doesn't cut it short" {
-  reply = reply_after(
+  reply = after(
     each(["next", "price pencil 1.00", "next 1"], ["next 29", "price pencil 1.00", "next 5"])
-  )
+  ).reply
   expect reply.contains("You canceled") and not reply.contains("Stopped")
 }
 
-fn news_about_me(reply: Str) -> List<Text> {
-  reply.lines().filter(line => line.contains(": You ")).map(line => copy line)
-}
-
 test "every good is topped up in the board's order, before any shopper comes" {
-  reply = reply_after([
+  reply = after([
     "keep 7 staplers", "keep 7 notebooks", "keep 7 pencils", "price pencil 2.40", "next",
-  ])
-  expect news_about_me(reply) == [
+  ]).reply
+  expect lines_with(reply, ": You ") == [
     "pencil: You restocked 7 for $3.50.",
     "pencil: You sold 1 pencil at $2.40.",
     "notebook: You restocked 7 for $8.40.",
@@ -233,9 +216,9 @@ test "every good is topped up in the board's order, before any shopper comes" {
 }
 
 test "a good's news has my top-up, my sales, my canceled orders and the walkouts, in that order" {
-  reply = reply_after(["buy 9 staplers", "keep 9 pencils", "price pencil 1", "next 3"])
+  reply = after(["buy 9 staplers", "keep 9 pencils", "price pencil 1", "next 3"]).reply
   expect reply.contains("\nStopped after 1 of 3 days.\n") and reply.ends_with("You have $4.00.\n")
-  expect reply.lines().filter(line => line.starts_with("pencil: ")) == [
+  expect lines_with(reply, "pencil: ") == [
     "pencil: You restocked 4 for $2.00.",
     "pencil: You couldn't afford 5 more.",
     "pencil: You sold 4 pencils at $1.00.",
@@ -253,20 +236,22 @@ test "a standing order buys nothing when it's typed, and is replaced or ended by
   )
   expect respond(edit game, "keep 0 pencils").text == "Your pencils won't be topped up.\n"
   expect game == Game(1)
-  expect news_about_me(reply_after(["keep 9 pencils", "keep 2 pencils", "unlist pencil", "next"]))
-    == ["pencil: You restocked 2 for $1.00."]
+  expect lines_with(
+    after(["keep 9 pencils", "keep 2 pencils", "unlist pencil", "next"]).reply,
+    ": You ",
+  ) == ["pencil: You restocked 2 for $1.00."]
 }
 
 test "a surplus is left alone, and a shortfall doesn't stop a run of days" {
-  reply = reply_after(["buy 40 pencils", "keep 7 pencils", "keep 1 ruler", "next 2"])
-  expect news_about_me(reply) == List.filled<Text>(2, "ruler: You couldn't afford 1 more.")
+  reply = after(["buy 40 pencils", "keep 7 pencils", "keep 1 ruler", "next 2"]).reply
+  expect lines_with(reply, ": You ") == List.filled<Text>(2, "ruler: You couldn't afford 1 more.")
   expect reply.contains("Your stall: 40 pencils unlisted.")
 }
 
 test "there's no warning that I have none of a good that I keep" {
-  expect reply_after(["keep 1 ruler", "price ruler 3"]) == "Your rulers will be listed at $3.00.\n"
-  expect reply_after(["keep 1 ruler", "price eraser 3"]).contains("You have none")
-  expect reply_after(["keep 1 ruler", "keep 0 rulers", "price ruler 3"]).contains("You have none")
+  expect after(["keep 1 ruler", "price ruler 3"]).reply == "Your rulers will be listed at $3.00.\n"
+  expect after(["keep 1 ruler", "price eraser 3"]).reply.contains("You have none")
+  expect after(["keep 1 ruler", "keep 0 rulers", "price ruler 3"]).reply.contains("You have none")
 }
 
 test "a rule and a standing order run the stall for five days" {
@@ -291,25 +276,18 @@ test "a rule and a standing order run the stall for five days" {
     """)
 }
 
-fn my_prices(game: Game, good: Good) -> List<Price> {
-  game.market(good).history.filter_map(listings => price_of(listings, :you))
-}
-
 test "a rule is held at its bounds" {
-  var game = Game(1), reply = ""
-  for line in ["price stapler 0.95 x cheapest max 9 min 3", "keep 7 staplers", "next 4"] {
-    reply = respond(edit game, line).text
-  }
-
-  expect my_prices(game, :stapler) == [3.00, 3.00, 9.00, 3.00]
+  Played { game, reply } =
+    after(["price stapler 0.95 x cheapest max 9 min 3", "keep 7 staplers", "next 4"])
+  expect prices_of(game.market(:stapler), :you) == [3.00, 3.00, 9.00, 3.00]
   expect game.ledger.stock(:you, :stapler) == 4 and game.cash() == 36.00
   expect reply.contains("\nYour staplers: 0.95 x cheapest, min $3.00, max $9.00, keep 7.\n")
 }
 
 test "the rule on losses treats my rule's price like one that I typed" {
   last = each("next 5", "next 1")
-  reply = reply_after(["price pencil 2.50", "next", "price pencil 0.4 x Tally", last])
-  expect news_about_me(reply) == [
+  reply = after(["price pencil 2.50", "next", "price pencil 0.4 x Tally", last]).reply
+  expect lines_with(reply, ": You ") == [
     "pencil: You sold 1 pencil at $1.00, had none, and paid Tally $2.50 for it!",
     "pencil: You canceled 6 orders: Tally wanted $2.50, and you had already taken today's loss.",
   ]
@@ -319,13 +297,13 @@ test "the rule on losses treats my rule's price like one that I typed" {
 }
 
 test "the board gives a rule's price for tomorrow, and just the parts that I set" {
-  expect reply_after([
+  expect after([
     "price ruler 2 x Foolscap min 1",
     "keep 2 erasers",
     "price pencil 100 x dearest max 5,000",
     "next 2",
     "look",
-  ])
+  ]).reply
     .contains("""
       Your stall: 0 pencils at $5,000.00, 2 erasers unlisted, 0 rulers at $24.50.
       Your pencils: 100 x dearest, max $5,000.00.
@@ -337,9 +315,9 @@ test "the board gives a rule's price for tomorrow, and just the parts that I set
 
 test "a rule ends with another price or an unlist, and leaves the standing order" {
   (line, stall) = each(("price pencil 3", "0 pencils at $3.00"), ("unlist pencil", "empty"))
-  expect reply_after(["keep 7 pencils", "price pencil 2 x Tally"])
+  expect after(["keep 7 pencils", "price pencil 2 x Tally"]).reply
     == "Your pencils will be listed at $5.00 tomorrow, by your rule.\n"
-  expect reply_after(["keep 7 pencils", "price pencil 2 x Tally", line, "look"])
+  expect after(["keep 7 pencils", "price pencil 2 x Tally", line, "look"]).reply
     .contains("Your stall: {stall}.\nYour pencils: keep 7.\n")
 }
 
@@ -376,7 +354,7 @@ test "the help says that all may stand for a good" {
 }
 
 test "a count with all is for each good" {
-  expect reply_after(["buy 2 all"]) == """
+  expect after(["buy 2 all"]).reply == """
     Bought 2 pencils for $1.00. You have $19.00.
     Bought 2 erasers for $1.20. You have $17.80.
     Bought 2 notebooks for $2.40. You have $15.40.
@@ -387,7 +365,7 @@ test "a count with all is for each good" {
 }
 
 test "two commands with all set the whole stall running" {
-  expect reply_after(["keep 3 all", "price all 0.95 x cheapest"]) == """
+  expect after(["keep 3 all", "price all 0.95 x cheapest"]).reply == """
     Your pencils will be listed at $2.38 tomorrow, by your rule.
     Your erasers will be listed at $11.82 tomorrow, by your rule.
     Your notebooks will be listed at $116.64 tomorrow, by your rule.
@@ -395,7 +373,7 @@ test "two commands with all set the whole stall running" {
     Your staplers will be listed at $1.00 tomorrow, by your rule.
 
     """
-  expect reply_after(["keep 3 all", "price all 0.95 x cheapest", "next"]).ends_with("""
+  expect after(["keep 3 all", "price all 0.95 x cheapest", "next"]).reply.ends_with("""
     Your stall: 2 pencils at $2.38, 2 erasers at $2.06, 3 notebooks at $138.80, 0 rulers at $3.48, 0 staplers at $1.00.
     Your pencils: 0.95 x cheapest, keep 3.
     Your erasers: 0.95 x cheapest, keep 3.
@@ -409,7 +387,7 @@ test "two commands with all set the whole stall running" {
 
 test "a rule for all has its bounds and its warning for each good" {
   ending = "tomorrow, by your rule. You have none, so you'll buy one for each order."
-  expect reply_after(["PRICE ALL 1 x dearest min 5 max 200"]) == """
+  expect after(["PRICE ALL 1 x dearest min 5 max 200"]).reply == """
     Your pencils will be listed at $174.62 {ending}
     Your erasers will be listed at $22.21 {ending}
     Your notebooks will be listed at $200.00 {ending}
@@ -420,7 +398,7 @@ test "a rule for all has its bounds and its warning for each good" {
 }
 
 test "a price for all warns of just the goods that I neither have nor keep" {
-  expect reply_after(["keep 2 erasers", "buy 1 ruler", "price all 3"]) == """
+  expect after(["keep 2 erasers", "buy 1 ruler", "price all 3"]).reply == """
     Your pencils will be listed at $3.00. You have none, so you'll buy one for each order.
     Your erasers will be listed at $3.00.
     Your notebooks will be listed at $3.00. You have none, so you'll buy one for each order.
@@ -441,11 +419,7 @@ test "studying all is the five price histories, each with its receipt" {
 }
 
 test "all isn't remembered as a group" {
-  var game = Game(1)
-  for line in ["keep 3 all", "price all 5", "price pencil 0.95 x Tally"] {
-    _ = respond(edit game, line)
-  }
-
+  var game = after(["keep 3 all", "price all 5", "price pencil 0.95 x Tally"]).game
   expect respond(edit game, "look").text.contains(
     "Your stall: 0 pencils at $2.38, 0 erasers at $5.00, 0 notebooks at $5.00, 0 rulers at $5.00,"
       + " 0 staplers at $5.00.\nYour pencils: 0.95 x Tally, keep 3.\nYour erasers: keep 3.\n"
@@ -481,23 +455,22 @@ test "a command with all is refused whole, with one line of advice" {
 }
 
 test "all may spend my last cent" {
-  expect reply_after(["buy 9 pencils", "buy 1 eraser", "buy 5 rulers", "buy 2 all"])
+  expect after(["buy 9 pencils", "buy 1 eraser", "buy 5 rulers", "buy 2 all"]).reply
     .ends_with("Bought 2 staplers for $4.00. You have $0.00.\n")
-  expect reply_after(["buy 5 staplers", "study all"])
+  expect after(["buy 5 staplers", "study all"]).reply
     .ends_with("That cost $2.00. You have $0.00.\n")
 }
 
 test "studying all only needs the cash for what I haven't paid for today" {
-  reply = reply_after(["study ruler", "buy 5 staplers", "study all"])
+  reply = after(["study ruler", "buy 5 staplers", "study all"]).reply
   expect reply.count("That cost $2.00.") == 4 and reply.ends_with("You have $0.00.\n")
   expect reply.contains("You've already paid for this today. You have $2.00.\n")
-  expect reply_after(["study ruler", "buy 21 pencils", "study all"])
+  expect after(["study ruler", "buy 21 pencils", "study all"]).reply
     == "Studying all the goods would cost $8.00, which is more than you have.\n"
 }
 
 test "with no cash left, I can read today's studies again, and no others" {
-  var game = Game(1)
-  for line in ["buy 5 staplers", "study all"] { _ = respond(edit game, line) }
+  var game = after(["buy 5 staplers", "study all"]).game
   receipt = "You've already paid for this today. You have $0.00.\n"
   histories = game.markets.map(market => studies.price_history(market) + receipt)
   expect respond(edit game, "study all").text == histories.join("")
@@ -506,27 +479,10 @@ test "with no cash left, I can read today's studies again, and no others" {
     == "That study costs $3.00, which is more than you have.\n"
 }
 
-// Foolscap pays me $427.00 three times, which leaves it $40.21. Returns the game and the news of
-// rulers after a fourth try at this price.
-fn after_fourth_squeeze(price: Str) -> (Game, List<Text>) {
-  var lines: List<Text> = [
-    "buy 16 notebooks", "price notebook 6", "next", "next",
-    "price notebook 327", "next", "next", "unlist notebook",
-  ]
-  for asked in ["427", "427", "427", price] {
-    lines += ["price ruler 345", "next", "unlist ruler", "next"]
-    lines += ["buy 12 from Ream", "buy 3 from Jotter", "price ruler {asked}", "next"]
-  }
-
-  var game = Game(1), reply = ""
-  for line in lines { reply = respond(edit game, line).text }
-  (game, reply.lines().filter(line => line.starts_with("ruler: ")).map(line => copy line))
-}
-
 test "a robot that's broke isn't said to be haggling" {
-  (game, news) = after_fourth_squeeze("427")
+  Played { game, reply } = after_ruler_squeezes(["427", "427", "427", "427"])
   expect game.day == 16 and game.cash() == 1433.84
-  expect news == [
+  expect lines_with(reply, "ruler: ") == [
     "ruler: Foolscap canceled orders: it didn't have the cash to pay you $427.00.",
     "ruler: Jotter canceled orders rather than pay you $427.00.",
     "ruler: Ream canceled orders rather than pay you $427.00.",
@@ -541,7 +497,7 @@ test "a robot's cash is blamed from a cent more than it has, up to its limit" {
     ("45.16", "Foolscap canceled orders: it didn't have the cash to pay you $45.16."),
     ("45.15", "SQUEEZE! Foolscap sold 1 ruler at $4.94, had none, and paid you $45.15 for it!"),
   )
-  (_, news) = after_fourth_squeeze(price)
+  news = lines_with(after_ruler_squeezes(["427", "427", "427", price]).reply, "ruler: ")
   expect news[0] == "ruler: {line}" and news.count(each => each.contains("Foolscap")) == 1
 }
 
@@ -568,17 +524,17 @@ test "a price may have commas and up to two decimals, and a rate may end in zero
     ("1.000 x Tally", "$2.50"),
     ("0.95000 x Tally", "$2.38"),
   )
-  expect reply_after(["price pencil 2.40", "price pencil {typed}", "look"])
+  expect after(["price pencil 2.40", "price pencil {typed}", "look"]).reply
     .contains("0 pencils at {listed}.")
 }
 
 test "selling my own stock below wholesale doesn't stop a run, and the help says so" {
-  reply = reply_after(["keep 7 staplers", "price stapler 0.95 x cheapest", "next 3"])
+  reply = after(["keep 7 staplers", "price stapler 0.95 x cheapest", "next 3"]).reply
   expect reply.contains("stapler: You sold 6 staplers at $1.00.")
   expect reply.count("=== Day") == 3 and not reply.contains("Stopped")
   expect reply.ends_with("Evening of day 3 of 30. You have $30.61.\n")
 
-  said = reply_after(["help"]).words().list().join(" ")
+  said = after(["help"]).reply.words().list().join(" ")
   expect said.contains("you pay more for an item to fill an order than the shopper paid you")
   expect said.contains("Selling your own stock below wholesale doesn't stop a run")
   expect said.contains("A rule's min guards against that") and not said.contains("take a loss")

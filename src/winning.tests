@@ -4,15 +4,14 @@ import ./game { Game, prize_price }
 import ./goods { Good }
 import ./market { price_of }
 import ./money { Price }
+import ./playing { after_ruler_squeezes, play }
 import ./session
-
-fn say(edit game: Game, line: Str) { _ = session.respond(edit game, line) }
 
 // Undercuts the board, or asks what most shoppers can pay if the board is higher than that.
 fn trade_honestly(edit game: Game, good: Good) {
   wanted = 5 - game.ledger.stock(:you, good)
   count = min(wanted, game.ledger.affordable(:you, good.cost))
-  if count > 0 { say(edit game, "buy {count} {good.plural}") }
+  if count > 0 { _ = play(edit game, ["buy {count} {good.plural}"]) }
 
   var price = good.cost * 6
   for listing in game.market(good).latest() {
@@ -23,7 +22,7 @@ fn trade_honestly(edit game: Game, good: Good) {
 
   // A day unlisted after a high price keeps this stall from being squeezed itself.
   is_exposed = game.price(good) is some(asked) and asked > good.cost * 6
-  say(edit game, if is_exposed { "unlist {good.name}" } else { "price {good.name} {price}" })
+  _ = play(edit game, [if is_exposed { "unlist {good.name}" } else { "price {good.name} {price}" }])
 }
 
 // Buys all the stock that would undercut `price`, and lists at that.
@@ -31,11 +30,11 @@ fn corner(edit game: Game, good: Good, price: Price) {
   for listing in copy game.market(good).latest() {
     stock = game.ledger.stock(listing.seller, good)
     if listing.seller != :you and listing.price < price and stock > 0 {
-      say(edit game, "buy {stock} from {listing.seller.name}")
+      _ = play(edit game, ["buy {stock} from {listing.seller.name}"])
     }
   }
 
-  say(edit game, "price {good.name} {price}")
+  _ = play(edit game, ["price {good.name} {price}"])
 }
 
 // The price of the first robot with five stars, which never has stock.
@@ -52,9 +51,9 @@ fn milk_the_sleeper(edit game: Game, good: Good) {
   if game.price(good) is none and asked_by_robot > bait {
     corner(edit game, good, asked_by_robot)
   } else if asked_by_robot > bait {
-    say(edit game, "unlist {good.name}")
+    _ = play(edit game, ["unlist {good.name}"])
   } else {
-    say(edit game, "price {good.name} {bait}")
+    _ = play(edit game, ["price {good.name} {bait}"])
   }
 }
 
@@ -63,8 +62,8 @@ fn chase_the_prize(edit game: Game) {
   match game.price(:pencil) {
     some(9_000_000) if middleman_price(game, :pencil) > 1_010_000 =>
       corner(edit game, :pencil, prize_price)
-    some(500_000) => say(edit game, "price pencil 9,000,000")
-    else => say(edit game, "price pencil 500,000")
+    some(500_000) => _ = play(edit game, ["price pencil 9,000,000"])
+    else => _ = play(edit game, ["price pencil 500,000"])
   }
 }
 
@@ -92,7 +91,7 @@ fn day_of_victory(seed: Int) -> Int? {
       }
     }
 
-    say(edit game, "next")
+    _ = play(edit game, ["next"])
     if game.prize_sale() is some(sale) { return sale.day }
   }
 
@@ -116,27 +115,16 @@ test "left alone, the pencil passes a million and crashes within the season" (se
 
 // The first season, set up to sell the pencil's middleman one at this price, on day 13 or later.
 fn before_squeeze_at(price: Price, day: Int) -> Game {
-  var game = Game(1)
-  for line in ["buy 16 notebooks", "price notebook 6", "n", "n", "price notebook 327", "n", "n"] {
-    say(edit game, line)
-  }
-
-  say(edit game, "unlist notebook")
-  for _ in 0..2 {
-    for line in ["price ruler 345", "n", "unlist ruler", "n"] { say(edit game, line) }
-    corner(edit game, :ruler, 427)
-    say(edit game, "n")
-  }
-
-  while game.day < day - 3 { say(edit game, "n") }
-  for line in ["price pencil 500,000", "n", "price pencil 9,000,000", "n"] { say(edit game, line) }
+  var game = after_ruler_squeezes(["427", "427"]).game
+  while game.day < day - 3 { _ = play(edit game, ["n"]) }
+  _ = play(edit game, ["price pencil 500,000", "n", "price pencil 9,000,000", "n"])
   corner(edit game, :pencil, price)
   game
 }
 
 fn after_squeeze_at(price: Price) -> Game {
   var game = before_squeeze_at(price, 13)
-  say(edit game, "n")
+  _ = play(edit game, ["n"])
   expect game.squeezes.any(squeeze => squeeze.good == :pencil and squeeze.price == price)
   game
 }
@@ -163,7 +151,6 @@ test "a player who wins on the last day isn't told to play on" {
 test "winning the prize stops a run of days, and having won it doesn't" {
   var game = before_squeeze_at(1_000_000, 13)
   expect session.respond(edit game, "next 5").text.contains("Stopped after 1 of 5 days.")
-  say(edit game, "unlist pencil")
-  say(edit game, "unlist ruler")
+  _ = play(edit game, ["unlist pencil", "unlist ruler"])
   expect not session.respond(edit game, "next 5").text.contains("Stopped") and game.day == 18
 }
