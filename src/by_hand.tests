@@ -1,6 +1,7 @@
 // Plays each season twice: once with rules, standing orders and runs of days, and once typing by
 // hand what those would have done. Commands with `all` are typed out by hand too.
 import random
+import ./actions
 import ./game { Action, Game }
 import ./goods { Good }
 import ./restless
@@ -62,16 +63,17 @@ test "every price, sale and cent comes out as if I had typed it all by hand" (se
     == by_hand.markets.map(market => market.history)
 }
 
+fn is_refused(take game: Game, good: Good, action: Action) -> Bool {
+  _ = actions.act(edit game, good, action) catch _ { return true }
+  false
+}
+
 // Types the five commands, and returns their replies, or none if one of them is refused.
 fn type_for_each_good(edit game: Game, action: Action) -> Text? {
   var replies = ""
   for good in Good.all {
-    reply = session.respond(edit game, restless.typed(:act(good, action))).text
-    if ["you can afford", "more than you have", "has to follow"].any(sign => reply.contains(sign)) {
-      return none
-    }
-
-    replies.add(reply)
+    if is_refused(game, good, action) { return none }
+    replies.add(session.respond(edit game, restless.typed(:act(good, action))).text)
   }
 
   replies
