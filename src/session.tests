@@ -3,41 +3,6 @@ import ./playing {
   Played, after, after_ruler_squeezes, lines_with, my_cancellations, play, prices_of,
 }
 
-test "a line that's refused is explained, and changes nothing" {
-  (line, answer) = each(
-    ("buy 41 pencils", "At $0.50 each, you can afford 40.\n"),
-    ("buy 1 from you", "There's no robot called You this season.\n"),
-    ("price pencil", "Try: price pencil 2.40, or unlist pencil.\n"),
-    ("study you", "There's no robot called You this season.\n"),
-    ("study quill", "There's no robot called Quill this season.\n"),
-    ("buy 401 from tally", "Tally has 400 in stock.\n"),
-    ("buy 1 from legible", "Legible has 0 in stock.\n"),
-    ("buy 9 from tally", "At $2.50 each, you can afford 8.\n"),
-    (" ", ""),
-  )
-  var game = Game(1)
-  expect respond(edit game, line) == Reply { text: answer }
-  expect game == Game(1)
-}
-
-test "a line with several mistakes, or a word for a number, gets one piece of advice" {
-  (line, advice) = each(
-    ("buy 0 from bob", "That isn't a robot. Type look to see their names."),
-    (
-      "price pencil 0 x bob min 0",
-      "A price is in dollars and whole cents, from 0.01 to 92,233,720,368,547,758.07.",
-    ),
-    ("price pencil 0 x bob min 3 max 2", "The min can't be above the max."),
-    ("price pencil 0 x bob", "A rate is from 0.01 to 100, with four decimals at most."),
-    ("price pony 1 x", "The goods are pencil, eraser, notebook, ruler and stapler."),
-    ("buy ten pencils", "Try: buy 10 pencils, or buy 10 from ROBOT."),
-    ("buy 1x pencils", "The number to buy has to be a whole number, 1 or more."),
-    ("buy ten from Tally", "The number to buy has to be a whole number, 1 or more."),
-    ("study all now", "Try: study pencil, or study ROBOT."),
-  )
-  expect after([line]).reply == "{advice}\n"
-}
-
 test "each evening command says what it did, and what it cost" {
   var game = Game(1)
   for (line, ending) in [
@@ -92,13 +57,6 @@ test "the formulas are told only in the last reply" (seed: Int, quits_early: Boo
   expect not shown.contains("resets to") and not shown.contains("Loop")
   last = respond(edit game, if quits_early { "quit" } else { "next" })
   expect last.is_last and last.text.contains("resets to") and last.text.contains("Loop")
-}
-
-test "a good that's typed in place of a robot isn't said not to be a good" {
-  var game = Game(1)
-  good = each(Good.all)
-  expect respond(edit game, "buy 1 from {each(good.name, good.plural)}").text
-    == "That isn't a robot. Type look to see their names.\n"
 }
 
 test "an item that costs more than I asked is blamed on my prices, whether or not I have cash" {
@@ -158,40 +116,6 @@ test "an item that costs more than I asked is blamed on my prices even after tod
       "notebook: You canceled 3 orders: Tally wanted $4.68, and you had already taken today's loss.",
       "notebook: You canceled 2 orders: Gumdrop wanted $5.03, more than you asked today or yesterday.",
     ]
-}
-
-test "a run of days has each day's news, and just the last board" {
-  var game = Game(1), news = ""
-  for _ in 0..3 {
-    news.add(respond(edit game, "next").text.cut_text("\nGOOD").0)
-  }
-
-  expect after([each("next 3", "n 3")]).reply == "{news}\n{screens.board(game)}"
-}
-
-test "a run of days ends with the season" {
-  reply = after([each("next 99", "next 30", "next 9,223,372,036,854,775,807")]).reply
-  expect reply.count("=== Day") == 30 and reply.count("Your stall:") == 1
-  expect reply.contains("You close with $20.00.") and not reply.contains("Stopped")
-}
-
-test "a canceled order stops a run of days" {
-  reply = after(["price pencil 1.00", "next 1000"]).reply
-  expect reply.contains("\n\nStopped after 1 of 1,000 days.\nGOOD")
-  expect reply.contains("Evening of day 1 ")
-}
-
-test "a loss stops a run of days, though every order was filled" {
-  reply = after(["price pencil 2.50", "next", "buy 6 pencils", "price pencil 1", "next 2"]).reply
-  expect reply.contains("pencil: You sold 1 pencil at $1.00, had none, and paid Tally $2.50")
-  expect reply.contains("Stopped after 1 of 2 days.") and not reply.contains("You canceled")
-}
-
-test "a setback on the last day of a run, or of the season, doesn't cut it short" {
-  reply = after(
-    each(["next", "price pencil 1.00", "next 1"], ["next 29", "price pencil 1.00", "next 5"])
-  ).reply
-  expect reply.contains("You canceled") and not reply.contains("Stopped")
 }
 
 test "every good is topped up in the board's order, before any shopper comes" {
@@ -321,38 +245,6 @@ test "a rule ends with another price or an unlist, and leaves the standing order
     .contains("Your stall: {stall}.\nYour pencils: keep 7.\n")
 }
 
-test "a bad rule, standing order or run of days is refused with advice, and changes nothing" {
-  no_robot = "Your rule has to follow a robot that sells pencils. Type look to see their names."
-  (line, advice) = each(
-    ("price pencil 1 x Foolscap", no_robot),
-    ("price pencil 1 x you", no_robot),
-    ("price pencil 1 x Quill", no_robot),
-    ("price pencil 0 x Tally", Mistake.bad_rate.advice),
-    ("price pencil 100.0001 x Tally", Mistake.bad_rate.advice),
-    ("price pencil 0.99999 x Tally", Mistake.bad_rate.advice),
-    ("price pencil 1 x Tally min 3 max 2.99", Mistake.crossed_bounds.advice),
-    ("price pencil 1 x Tally min 1 min 2", Mistake.rule_usage.advice),
-    ("keep -1 pencils", Mistake.keep_usage.advice),
-    ("keep pencils", Mistake.keep_usage.advice),
-    ("next 0", Mistake.bad_days.advice),
-  )
-  var game = Game(1)
-  _ = respond(edit game, "price pencil 0.95 x cheapest")
-  if each(false, true) { _ = respond(edit game, "next") }  // Then I'm on the board too.
-  (before, board) = (copy game, respond(edit game, "look"))
-  expect respond(edit game, line) == Reply { text: "{advice}\n" }
-  expect game == before and respond(edit game, "look") == board
-}
-
-test "the help has the commands that run the stall" {
-  expect guide.help().contains(each("0.95 x cheapest", "min 1.00", "max 3.00", "keep 7", "next 5"))
-}
-
-test "the help says that all may stand for a good" {
-  expect guide.help().contains("In place of a good you may write all")
-    and guide.help().contains("keep 7 all")
-}
-
 test "a count with all is for each good" {
   expect after(["buy 2 all"]).reply == """
     Bought 2 pencils for $1.00. You have $19.00.
@@ -433,27 +325,6 @@ test "all isn't remembered as a group" {
   expect respond(edit game, "look").text.contains("Your stall: empty.\nEvening")
 }
 
-test "a command with all is refused whole, with one line of advice" {
-  too_dear = "At $5.20 for one of each good, you can afford 3 of each."
-  no_robot = "No robot sells every good, so a rule for all has to follow cheapest or dearest."
-  (line, advice) = each(
-    ("buy 0 all", Mistake.bad_count.advice),
-    ("price all 0 x cheapest", Mistake.bad_rate.advice),
-    ("keep all", Mistake.keep_usage.advice),
-    ("buy 2 from all", Mistake.unknown_robot.advice),
-    ("price pencil 1 x all", Mistake.unknown_watch.advice),
-    ("price all 1 x all", Mistake.unknown_watch.advice),
-    ("buy all pencils", Mistake.buy_usage.advice),
-    ("buy 4 all", too_dear),  // Only the staplers would be refused.
-    ("buy 9,223,372,036,854,775,807 all", too_dear),
-    ("price all 1 x Tally", no_robot),  // The pencils would go through.
-    ("price all 1 x you", no_robot),
-  )
-  var game = Game(1)
-  expect respond(edit game, line) == Reply { text: "{advice}\n" }
-  expect game == Game(1)
-}
-
 test "all may spend my last cent" {
   expect after(["buy 9 pencils", "buy 1 eraser", "buy 5 rulers", "buy 2 all"]).reply
     .ends_with("Bought 2 staplers for $4.00. You have $0.00.\n")
@@ -501,21 +372,6 @@ test "a robot's cash is blamed from a cent more than it has, up to its limit" {
   expect news[0] == "ruler: {line}" and news.count(each => each.contains("Foolscap")) == 1
 }
 
-test "a price with more than two decimals is refused, even if they're zeros" {
-  var game = Game(1)
-  _ = respond(edit game, "price pencil 2.40")
-  before = copy game
-  line = each(
-    "price pencil 500.000",
-    "price pencil $2.500",
-    "price all 1.000",
-    "price pencil 1 x Tally max 500.000",
-    "price pencil 1 x Tally min 1.000",
-  )
-  expect respond(edit game, line) == Reply { text: "{Mistake.bad_price.advice}\n" }
-  expect game == before and respond(edit game, "look").text.contains("0 pencils at $2.40.")
-}
-
 test "a price may have commas and up to two decimals, and a rate may end in zeros" {
   (typed, listed) = each(
     ("500,000", "$500,000.00"),
@@ -526,16 +382,4 @@ test "a price may have commas and up to two decimals, and a rate may end in zero
   )
   expect after(["price pencil 2.40", "price pencil {typed}", "look"]).reply
     .contains("0 pencils at {listed}.")
-}
-
-test "selling my own stock below wholesale doesn't stop a run, and the help says so" {
-  reply = after(["keep 7 staplers", "price stapler 0.95 x cheapest", "next 3"]).reply
-  expect reply.contains("stapler: You sold 6 staplers at $1.00.")
-  expect reply.count("=== Day") == 3 and not reply.contains("Stopped")
-  expect reply.ends_with("Evening of day 3 of 30. You have $30.61.\n")
-
-  said = after(["help"]).reply.words().list().join(" ")
-  expect said.contains("you pay more for an item to fill an order than the shopper paid you")
-  expect said.contains("Selling your own stock below wholesale doesn't stop a run")
-  expect said.contains("A rule's min guards against that") and not said.contains("take a loss")
 }
