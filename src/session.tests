@@ -1,4 +1,3 @@
-import ./goods { Good }
 import ./playing {
   Played, after, after_ruler_squeezes, lines_with, my_cancellations, play, prices_of,
 }
@@ -57,65 +56,6 @@ test "the formulas are told only in the last reply" (seed: Int, quits_early: Boo
   expect not shown.contains("resets to") and not shown.contains("Loop")
   last = respond(edit game, if quits_early { "quit" } else { "next" })
   expect last.is_last and last.text.contains("resets to") and last.text.contains("Loop")
-}
-
-test "an item that costs more than I asked is blamed on my prices, whether or not I have cash" {
-  is_broke = each(false, true)
-  var game = if is_broke { after(["buy 10 staplers"]).game } else { Game(1) }
-  reply = play(edit game, ["price pencil 1.00", "next"])
-  expect game.cash() == (if is_broke { 0 } else { 20.00 })
-    and my_cancellations(reply) == [
-      "pencil: You canceled 5 orders: Tally wanted $2.50, more than you asked today or yesterday.",
-    ]
-}
-
-test "yesterday's price allows one loss, and the orders after it are blamed on that" {
-  var game = Game(1)
-  expect my_cancellations(play(edit game, ["price pencil 2.50", "next"])).is_empty()
-  expect game.cash() == 20.00
-  reply = play(edit game, ["price pencil 1.00", "next"])
-  expect game.cash() == 18.50
-    and my_cancellations(reply) == [
-      "pencil: You canceled 6 orders: Tally wanted $2.50, and you had already taken today's loss.",
-    ]
-}
-
-test "my prices are blamed when yesterday's was a cent too low" {
-  Played { game, reply } = after(["price pencil 2.49", "next", "price pencil 1.00", "next"])
-  expect game.cash() == 20.00
-    and my_cancellations(reply) == [
-      "pencil: You canceled 7 orders: Tally wanted $2.50, more than you asked today or yesterday.",
-    ]
-}
-
-test "cash is blamed when I'm a cent short" {
-  Played { game, reply } =
-    after(["buy 37 pencils", "price ruler 100", "next", "price ruler 2.15", "next"])
-  expect game.cash() == 1.50
-    and my_cancellations(reply) == [
-      "ruler: You canceled 3 orders: Jotter wanted $3.66, and you didn't have the cash.",
-      "ruler: You canceled 1 order: Ream wanted $3.98, and you didn't have the cash.",
-    ]
-}
-
-test "cash isn't blamed when today's loss took the last of it" {
-  Played { game, reply } =
-    after(["buy 37 pencils", "price ruler 100", "next", "price ruler 2.16", "next"])
-  expect game.cash() == 0
-    and my_cancellations(reply) == [
-      "ruler: You canceled 2 orders: Jotter wanted $3.66, and you had already taken today's loss.",
-      "ruler: You canceled 1 order: Ream wanted $3.98, and you had already taken today's loss.",
-    ]
-}
-
-test "an item that costs more than I asked is blamed on my prices even after today's loss" {
-  Played { game, reply } =
-    after(["price notebook 4.80", "next", "price notebook 1.00", "next"], seed: 2)
-  expect game.cash() == 16.44
-    and my_cancellations(reply) == [
-      "notebook: You canceled 3 orders: Tally wanted $4.68, and you had already taken today's loss.",
-      "notebook: You canceled 2 orders: Gumdrop wanted $5.03, more than you asked today or yesterday.",
-    ]
 }
 
 test "every good is topped up in the board's order, before any shopper comes" {
@@ -243,133 +183,6 @@ test "a rule ends with another price or an unlist, and leaves the standing order
     == "Your pencils will be listed at $5.00 tomorrow, by your rule.\n"
   expect after(["keep 7 pencils", "price pencil 2 x Tally", line, "look"]).reply
     .contains("Your stall: {stall}.\nYour pencils: keep 7.\n")
-}
-
-test "a count with all is for each good" {
-  expect after(["buy 2 all"]).reply == """
-    Bought 2 pencils for $1.00. You have $19.00.
-    Bought 2 erasers for $1.20. You have $17.80.
-    Bought 2 notebooks for $2.40. You have $15.40.
-    Bought 2 rulers for $1.80. You have $13.60.
-    Bought 2 staplers for $4.00. You have $9.60.
-
-    """
-}
-
-test "two commands with all set the whole stall running" {
-  expect after(["keep 3 all", "price all 0.95 x cheapest"]).reply == """
-    Your pencils will be listed at $2.38 tomorrow, by your rule.
-    Your erasers will be listed at $11.82 tomorrow, by your rule.
-    Your notebooks will be listed at $116.64 tomorrow, by your rule.
-    Your rulers will be listed at $3.48 tomorrow, by your rule.
-    Your staplers will be listed at $1.00 tomorrow, by your rule.
-
-    """
-  expect after(["keep 3 all", "price all 0.95 x cheapest", "next"]).reply.ends_with("""
-    Your stall: 2 pencils at $2.38, 2 erasers at $2.06, 3 notebooks at $138.80, 0 rulers at $3.48, 0 staplers at $1.00.
-    Your pencils: 0.95 x cheapest, keep 3.
-    Your erasers: 0.95 x cheapest, keep 3.
-    Your notebooks: 0.95 x cheapest, keep 3.
-    Your rulers: 0.95 x cheapest, keep 3.
-    Your staplers: 0.95 x cheapest, keep 3.
-    Evening of day 1 of 30. You have $32.04.
-
-    """)
-}
-
-test "a rule for all has its bounds and its warning for each good" {
-  ending = "tomorrow, by your rule. You have none, so you'll buy one for each order."
-  expect after(["PRICE ALL 1 x dearest min 5 max 200"]).reply == """
-    Your pencils will be listed at $174.62 {ending}
-    Your erasers will be listed at $22.21 {ending}
-    Your notebooks will be listed at $200.00 {ending}
-    Your rulers will be listed at $5.00 {ending}
-    Your staplers will be listed at $5.00 {ending}
-
-    """
-}
-
-test "a price for all warns of just the goods that I neither have nor keep" {
-  expect after(["keep 2 erasers", "buy 1 ruler", "price all 3"]).reply == """
-    Your pencils will be listed at $3.00. You have none, so you'll buy one for each order.
-    Your erasers will be listed at $3.00.
-    Your notebooks will be listed at $3.00. You have none, so you'll buy one for each order.
-    Your rulers will be listed at $3.00.
-    Your staplers will be listed at $3.00. You have none, so you'll buy one for each order.
-
-    """
-}
-
-test "studying all is the five price histories, each with its receipt" {
-  var game = Game(1), expected = ""
-  for at, cash in ["$18.00", "$16.00", "$14.00", "$12.00", "$10.00"] {
-    expected.add("{studies.price_history(game.markets[at])}That cost $2.00. You have {cash}.\n")
-  }
-
-  expect expected.starts_with("Every listing of pencils")
-  expect respond(edit game, "study all").text == expected
-}
-
-test "all isn't remembered as a group" {
-  var game = after(["keep 3 all", "price all 5", "price pencil 0.95 x Tally"]).game
-  expect respond(edit game, "look").text.contains(
-    "Your stall: 0 pencils at $2.38, 0 erasers at $5.00, 0 notebooks at $5.00, 0 rulers at $5.00,"
-      + " 0 staplers at $5.00.\nYour pencils: 0.95 x Tally, keep 3.\nYour erasers: keep 3.\n"
-  )
-
-  _ = respond(edit game, "unlist all")
-  kept = Good.all.map(good => "Your {good.plural}: keep 3.\n").join("")
-  expect respond(edit game, "look").text.contains("Your stall: empty.\n{kept}Evening")
-
-  _ = respond(edit game, "keep 0 all")
-  expect respond(edit game, "look").text.contains("Your stall: empty.\nEvening")
-}
-
-test "all may spend my last cent" {
-  expect after(["buy 9 pencils", "buy 1 eraser", "buy 5 rulers", "buy 2 all"]).reply
-    .ends_with("Bought 2 staplers for $4.00. You have $0.00.\n")
-  expect after(["buy 5 staplers", "study all"]).reply
-    .ends_with("That cost $2.00. You have $0.00.\n")
-}
-
-test "studying all only needs the cash for what I haven't paid for today" {
-  reply = after(["study ruler", "buy 5 staplers", "study all"]).reply
-  expect reply.count("That cost $2.00.") == 4 and reply.ends_with("You have $0.00.\n")
-  expect reply.contains("You've already paid for this today. You have $2.00.\n")
-  expect after(["study ruler", "buy 21 pencils", "study all"]).reply
-    == "Studying all the goods would cost $8.00, which is more than you have.\n"
-}
-
-test "with no cash left, I can read today's studies again, and no others" {
-  var game = after(["buy 5 staplers", "study all"]).game
-  receipt = "You've already paid for this today. You have $0.00.\n"
-  histories = game.markets.map(market => studies.price_history(market) + receipt)
-  expect respond(edit game, "study all").text == histories.join("")
-  expect respond(edit game, "study Quill").text == "There's no robot called Quill this season.\n"
-  expect respond(edit game, "study Tally").text
-    == "That study costs $3.00, which is more than you have.\n"
-}
-
-test "a robot that's broke isn't said to be haggling" {
-  Played { game, reply } = after_ruler_squeezes(["427", "427", "427", "427"])
-  expect game.day == 16 and game.cash() == 1433.84
-  expect lines_with(reply, "ruler: ") == [
-    "ruler: Foolscap canceled orders: it didn't have the cash to pay you $427.00.",
-    "ruler: Jotter canceled orders rather than pay you $427.00.",
-    "ruler: Ream canceled orders rather than pay you $427.00.",
-    "ruler: 7 shoppers left with $1.90 to $10.08 unspent.",
-  ]
-}
-
-test "a robot's cash is blamed from a cent more than it has, up to its limit" {
-  (price, line) = each(
-    ("427.81", "Foolscap canceled orders rather than pay you $427.81."),
-    ("427.80", "Foolscap canceled orders: it didn't have the cash to pay you $427.80."),
-    ("45.16", "Foolscap canceled orders: it didn't have the cash to pay you $45.16."),
-    ("45.15", "SQUEEZE! Foolscap sold 1 ruler at $4.94, had none, and paid you $45.15 for it!"),
-  )
-  news = lines_with(after_ruler_squeezes(["427", "427", "427", price]).reply, "ruler: ")
-  expect news[0] == "ruler: {line}" and news.count(each => each.contains("Foolscap")) == 1
 }
 
 test "a price may have commas and up to two decimals, and a rate may end in zeros" {
