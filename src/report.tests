@@ -3,7 +3,7 @@ import ./commands { Command }
 import ./goods { Good }
 import ./money { Price }
 import ./playing { after, prices_of }
-import ./pricing { Rule, RuleRate, Watch }
+import ./pricing { Rule }
 import ./restless
 import ./sellers { Seller }
 import ./session
@@ -449,26 +449,13 @@ test "each bubble is told in full, whatever the player lists" (seed: Int, good: 
   }
 }
 
-// A player who follows a different robot every few days, and sometimes types a high price.
-fn fickle_evening(edit rng: Rng, game: Game) -> List<Command> {
-  var commands = List<Command>()
-  for market in game.markets {
-    watch = Watch.rival(market.latest()[rng.below(3)].seller)
-    commands.push(:act(market.good, match rng.below(5) {
-      0 => :price(market.good.cost * rng.between(20, 400))
-      else => :rule(Rule { watch, rate: RuleRate.units(rng.between(1, 20) * 1000) })
-    }))
-  }
-
-  commands + [Command.next(rng.between(1, 6))]
-}
-
 test "each loop that raised a price is told once, however often my rule changes" (seed: Int) {
-  _ = checked_report(seed, fickle_evening)
+  _ = checked_report(seed, restless.fickle_evening)
 }
 
 test "the first 20 such seasons have bubbles with three loops, and with none that rose" {
-  told = List.filled_by(20, seed => told_bubbles(checked_report(seed, fickle_evening))).join([])
+  told =
+    List.filled_by(20, seed => told_bubbles(checked_report(seed, restless.fickle_evening))).join([])
   expect told.any(lines => lines.count(line => line.starts_with("Loop: ")) >= 3)
   expect told.any(lines => lines.any(line => line.starts_with("No rising loop: ")))
 }

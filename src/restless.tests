@@ -1,5 +1,5 @@
-// A player who acts at random, for tests that need whole, busy seasons. It often matches a robot's
-// price, which makes ties, and lists very high, which makes bubbles and squeezes.
+// Players who act at random, for tests that need whole, busy seasons. Each gives one evening's
+// commands, ending with `next`. Some of them will be refused.
 import random { Rng }
 import ./commands { Command }
 import ./game { Action, Game }
@@ -8,7 +8,8 @@ import ./money { Price }
 import ./pricing { Listing, Rule, RuleRate, Watch }
 import ./sellers { Seller }
 
-// One evening's commands, ending with `next`. Some of them will be refused.
+// A player who often matches a robot's price, which makes ties, and lists very high, which makes
+// bubbles and squeezes.
 pub fn evening(edit rng: Rng, game: Game) -> List<Command> {
   var commands = List<Command>()
   for _ in 0..rng.below(6) { commands.push(any_command(edit rng, game)) }
@@ -38,6 +39,47 @@ pub fn evening_with_all(edit rng: Rng, game: Game) -> List<Command> {
   }
 
   commands
+}
+
+// A player who follows a different robot every few days, and sometimes types a high price.
+pub fn fickle_evening(edit rng: Rng, game: Game) -> List<Command> {
+  var commands = List<Command>()
+  for market in game.markets {
+    watch = Watch.rival(market.latest()[rng.below(3)].seller)
+    commands.push(:act(market.good, match rng.below(5) {
+      0 => :price(market.good.cost * rng.between(20, 400))
+      else => :rule(Rule { watch, rate: RuleRate.units(rng.between(1, 20) * 1000) })
+    }))
+  }
+
+  commands + [Command.next(rng.between(1, 6))]
+}
+
+// A player who earns a little, and then squeezes the market that was calm at first, until its
+// middleman is broke and long after.
+pub fn greedy_evening(edit rng: Rng, game: Game) -> List<Command> {
+  calm = game.markets.first_where(market => market.history[1] == market.history[5])
+    else panic("one market is calm until it's poked")
+  var commands: List<Command> = [:act_on_all(:keep(3))]
+  for good in Good.all { commands.push(:act(good, :price(good.cost * 3))) }
+  if game.day < 6 { return commands + [Command.next(1)] }
+
+  good = calm.good
+  match game.day % 3 {
+    0 => commands.push(:act(good, :price(good.cost * 280)))
+    1 => commands.push(:act(good, :unlist))
+    else => {
+      for listing in calm.latest()[..2] {
+        commands.push(:buy_from(listing.seller, max(game.ledger.stock(listing.seller, good), 1)))
+      }
+
+      limit = calm.latest()[2].price.units
+      cents = [limit, limit, limit + 1, rng.between(1, limit)][rng.below(4)]
+      commands.push(:act(good, :price(Price.units(cents))))
+    }
+  }
+
+  commands + [Command.next(1)]
 }
 
 fn any_command(edit rng: Rng, game: Game) -> Command {

@@ -440,39 +440,12 @@ test "a season in which I say all goes as the model says" (seed: Int) {
   _ = play_both(seed, restless.evening_with_all)
 }
 
-// A player who earns a little, and then squeezes the market that was calm at first, until its
-// middleman is broke and long after.
-fn greedy_evening(edit rng: Rng, game: Game) -> List<Command> {
-  calm = game.markets.first_where(market => market.history[1] == market.history[5])
-    else panic("one market is calm until it's poked")
-  var commands: List<Command> = [:act_on_all(:keep(3))]
-  for good in Good.all { commands.push(:act(good, :price(good.cost * 3))) }
-  if game.day < 6 { return commands + [Command.next(1)] }
-
-  good = calm.good
-  match game.day % 3 {
-    0 => commands.push(:act(good, :price(good.cost * 280)))
-    1 => commands.push(:act(good, :unlist))
-    else => {
-      for listing in calm.latest()[..2] {
-        commands.push(:buy_from(listing.seller, max(game.ledger.stock(listing.seller, good), 1)))
-      }
-
-      limit = calm.latest()[2].price.units
-      cents = [limit, limit, limit + 1, rng.between(1, limit)][rng.below(4)]
-      commands.push(:act(good, :price(Price.units(cents))))
-    }
-  }
-
-  commands + [Command.next(1)]
-}
-
 test "a season in which I squeeze a robot dry goes as the model says" (seed: Int) {
-  _ = play_both(seed, greedy_evening)
+  _ = play_both(seed, restless.greedy_evening)
 }
 
 test "in the first 20 such seasons, robots cancel both for want of cash and over my price" {
-  snubs = List.filled_by(20, seed => play_both(seed, greedy_evening).snubs).join([])
+  snubs = List.filled_by(20, seed => play_both(seed, restless.greedy_evening).snubs).join([])
   cash_would_do = each(true, false)
   expect snubs.count(snub => snub.cash_would_do == cash_would_do) >= 20
 }
