@@ -1,4 +1,5 @@
 import random { Rng }
+import ./bubble_model { Traced, bubble_key, inflated_trails, is_told_by }
 import ./commands { Command }
 import ./goods { Good }
 import ./money { Price }
@@ -33,6 +34,17 @@ test "a bubble is told with its peak, its start and its loop" {
     "    Start: you asked $25.00 on day 0.",
     "    No full loop: Acme copied you.",
   ]
+}
+
+test "a loop may begin with me" {
+  trail: List<Link> = [
+    Link { position: 13, seller: :acme, price: 90.00 },
+    Link { position: 12, seller: :you, price: 45.00 },
+    Link { position: 11, seller: :nib, price: 5.00 },
+    Link { position: 10, seller: :you, price: 9.00 },
+  ]
+  expect bubble_lines(Bubble { trails: [trail] }, 20).last()
+    == "    Loop: you copied Nib, who copied you, x5.000 every 2 days."
 }
 
 expect [rank(20), rank(20.01), rank(200)] == ["Blunt Pencil", "Honest Stationer", "Sharp Pencil"]
@@ -138,17 +150,6 @@ test "my rule's own prices don't make a bubble" {
   expect bubbles_of(:ruler, after(["price ruler 10 x Ream", "next"]).game).is_empty()
 }
 
-test "a loop may begin with me" {
-  trail: List<Link> = [
-    Link { position: 13, seller: :acme, price: 90.00 },
-    Link { position: 12, seller: :you, price: 45.00 },
-    Link { position: 11, seller: :nib, price: 5.00 },
-    Link { position: 10, seller: :you, price: 9.00 },
-  ]
-  expect bubble_lines(Bubble { trails: [trail] }, 20).last()
-    == "    Loop: you copied Nib, who copied you, x5.000 every 2 days."
-}
-
 test "the robots' loop that built a bubble is told, though my own made its peak" {
   expect bubbles_of(:pencil, after(["next 18", "price pencil 1 x Legible", "next 5"]).game) == [
     [
@@ -222,71 +223,7 @@ test "a lap that rose by one cent is told as a loop, and one that fell by a cent
   ]
 }
 
-// What follows works the bubbles out again from NOTES.md, with none of the game's code for that.
-
-// The player's rule for each position that had one, as noted by the test at the time.
-type Diary = Map<Int, Rule>
-
-// Within its bounds, a rule works as a formula does.
-fn formula_behind(market: Market, diary: Diary, link: Link) -> Formula? {
-  if link.seller != :you {
-    return market.revealed_robots().first_where(robot => robot.shop.seller == link.seller)?.formula
-  }
-
-  Rule { watch, rate, min, max } = try diary.get(link.position)
-  Formula { watch, rate, home: link.price, floor: min else 0.01, ceiling: max }
-}
-
-// The listing that a seller copied, found by trying its formula on the day before.
-fn copied_by(market: Market, diary: Diary, link: Link) -> Link? {
-  formula = try formula_behind(market, diary, link)
-  rivals = (try market.history.get(link.position - 1)).filter(rival => rival.seller != link.seller)
-  model = try match formula.watch {
-    :nobody => none
-    :cheapest => rivals.sorted_by(rival => rival.price.units).first()
-    :dearest => rivals.sorted_by(rival => -rival.price.units).first()
-    :rival(name) => rivals.first_where(rival => rival.seller == name)
-  }
-
-  cents = (i128(model.price.units) * formula.rate.units + 5000) / 10_000
-  if not (formula.floor.units <= cents <= (formula.ceiling?.units else Int.max_value())) {
-    return none
-  }
-
-  expect cents == link.price.units
-  Link { position: link.position - 1, seller: model.seller, price: model.price }
-}
-
-data Traced { links: List<Link>, start: Link }
-
-fn inflated_trails(market: Market, diary: Diary) -> List<Traced> {
-  var trails = List<Traced>()
-  for position, listings in market.history {
-    for listing in listings {
-      if listing.seller == :you or listing.price <= market.good.cost * 20 { continue }
-
-      var start = Link { position, seller: listing.seller, price: listing.price }
-      var links: List<Link> = [start]
-      while copied_by(market, diary, start) is some(model) {
-        links.push(model)
-        start = model
-      }
-
-      trails.push(Traced { links, start })
-    }
-  }
-
-  trails
-}
-
-// Names a trail's bubble, by who started it and the first of its run of consecutive starts.
-fn bubble_key(trail: Traced, trails: [Traced]) -> (Bool, Int) {
-  is_yours = trail.start.seller == :you
-  alike = trails.filter(other => (other.start.seller == :you) == is_yours)
-  var first = trail.start.position
-  while alike.any(other => other.start.position == first - 1) { first -= 1 }
-  (is_yours, first)
-}
+// The rest compare the report with the model in bubble_model.tests.
 
 // Plays a season, checks its report, and returns that.
 fn checked_report(seed: Int, evening: fn(edit Rng, Game) -> List<Command>) -> Text {
@@ -344,93 +281,15 @@ test "the first 40 such seasons have loops through me" {
   expect loops.count(line => line.starts_with("Loop: ") and line.contains("you")) >= 20
 }
 
-// A lap, and the whole trail that it's part of.
-data Stretch { links: List<Link>, trail: List<Link> }
-
-fn laps_behind(trail: Traced) -> List<Stretch> {
-  var laps = List<Stretch>()
-  for newest, link in trail.links {
-    oldest =
-      trail.links[newest + 1..].find_where(older => older.seller == link.seller) else continue
-    links = trail.links[newest..newest + oldest + 2]
-    if Set.of(links.map(each => each.seller)).size == links.size - 1 {
-      laps.push(Stretch { links, trail: trail.links })
-    }
-  }
-
-  laps
+test "each loop that raised a price is told once, however often my rule changes" (seed: Int) {
+  _ = checked_report(seed, restless.fickle_evening)
 }
 
-// A lap's sellers in circular order, from the first of them in the alphabet.
-fn circle(lap: Stretch) -> List<Seller> {
-  sellers = lap.links[1..].map(link => link.seller)
-  first = sellers.find_min_by(seller => seller.name) else panic("a lap has sellers")
-  sellers[first..] + sellers[..first]
-}
-
-fn who_copied_whom(links: [Link]) -> Text {
-  names = links.map(link => name_of(link.seller))
-  "{names[0]} copied {if names.size == 1 { "nobody" } else { names[1..].join(", who copied ") }}"
-}
-
-// Whether it gives the newest of one loop's rising laps behind the highest price that has one. If
-// several listings tie for that, any of them will do.
-fn is_line_for(line: Str, laps: [Stretch]) -> Bool {
-  highest = laps.map(lap => lap.trail[0].price).max()
-  laps.filter(lap => lap.trail[0].price == highest).any(lap => {
-    Stretch { links, trail } = lap
-    days = links.size - 1
-    gain = ratio(links[0].price, links[days].price)
-    line == "Loop: {who_copied_whom(links)}, {gain} every {days} days."
-      and laps.all(other => other.trail != trail or other.links[0].position <= links[0].position)
-  })
-}
-
-fn tells_loops(lines: [Text], trails: [Traced]) -> Bool {
-  told = lines.filter(line => line.starts_with("Loop: ") or line.starts_with("No "))
-  laps = trails.flat_map(laps_behind)
-  rising = laps.filter(lap => lap.links[0].price > lap.links[lap.links.size - 1].price)
-  if rising.is_empty() {
-    peak = trails.map(trail => trail.links[0].price).max()
-    missing = if laps.is_empty() { "full" } else { "rising" }
-    return trails.any(trail => {
-      trail.links[0].price == peak
-        and told == ["No {missing} loop: {who_copied_whom(trail.links)}."]
-    })
-  }
-
-  loops = rising.group_by(circle).values()
-  first_days = told.filter_map(line => {
-    (try loops.first_where(each => is_line_for(line, each))).map(lap => lap.links[0].position).min()
-  })
-
-  told.size == loops.size
-    and loops.all(each => told.count(line => is_line_for(line, each)) == 1)
-    and first_days.is_sorted()
-}
-
-// Reads the printed lines, so it shares nothing with the code that chooses what to tell.
-fn is_told_by(lines: [Text], trails: [Traced], history_size: Int) -> Bool {
-  prices = trails.map(trail => trail.links[0])
-  burst = (prices.map(link => link.position).max() else panic("it's not empty")) + 1
-  ending = if burst == history_size {
-    "lasted to the close"
-  } else {
-    "was gone by day {burst - 10}"
-  }
-
-  tells_peak = prices.any(peak => {
-    reached = "{peak.seller.title} reached {dollars(peak.price)} on day {peak.position - 10}"
-    lines[0] == "Bubble: {reached}. It {ending}." and prices.all(link => link.price <= peak.price)
-  })
-
-  starts = trails.map(trail => trail.start)
-  tells_start = starts.any(start => {
-    asked = "{name_of(start.seller)} asked {dollars(start.price)} on day {start.position - 10}"
-    lines[1] == "Start: {asked}." and starts.all(link => link.position >= start.position)
-  })
-
-  tells_peak and tells_start and tells_loops(lines, trails)
+test "the first 20 such seasons have bubbles with three loops, and with none that rose" {
+  told =
+    List.filled_by(20, seed => told_bubbles(checked_report(seed, restless.fickle_evening))).join([])
+  expect told.any(lines => lines.count(line => line.starts_with("Loop: ")) >= 3)
+  expect told.any(lines => lines.any(line => line.starts_with("No rising loop: ")))
 }
 
 test "each bubble is told in full, whatever the player lists" (seed: Int, good: Good) {
@@ -447,17 +306,6 @@ test "each bubble is told in full, whatever the player lists" (seed: Int, good: 
   for _, group in trails.group_by(trail => bubble_key(trail, trails)) {
     expect told.any(lines => is_told_by(lines, group, market.history.size))
   }
-}
-
-test "each loop that raised a price is told once, however often my rule changes" (seed: Int) {
-  _ = checked_report(seed, restless.fickle_evening)
-}
-
-test "the first 20 such seasons have bubbles with three loops, and with none that rose" {
-  told =
-    List.filled_by(20, seed => told_bubbles(checked_report(seed, restless.fickle_evening))).join([])
-  expect told.any(lines => lines.count(line => line.starts_with("Loop: ")) >= 3)
-  expect told.any(lines => lines.any(line => line.starts_with("No rising loop: ")))
 }
 
 // Made-up trails have what a season seldom does: equal prices, level laps, and the same sellers
