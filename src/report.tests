@@ -277,8 +277,8 @@ test "it has just the bubbles that happened when my rules come and go" (seed: In
 
 test "the first 40 such seasons have loops through me" {
   reports = List.filled_by(40, seed => checked_report(seed, restless.automated_evening))
-  loops = reports.flat_map(report => told_bubbles(report).map(lines => lines[lines.size - 1]))
-  expect loops.count(line => line.starts_with("Loop: ") and line.contains("you")) >= 20
+  lines = reports.flat_map(report => told_bubbles(report).join([]))
+  expect lines.count(line => line.starts_with("Loop: ") and line.contains("you")) >= 26
 }
 
 test "each loop that raised a price is told once, however often my rule changes" (seed: Int) {
