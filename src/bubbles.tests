@@ -1,5 +1,6 @@
 import ./cast
 import ./goods { Good }
+import ./loops { best_laps, has_lap }
 import ./market { Robot, Shop }
 import ./pricing { Asking, Formula }
 
@@ -25,17 +26,17 @@ test "each spiral is one bubble, traced through its loop to its start" {
   expect first.peak() == Link { position: 5, seller: :acme, price: 54.00 }
   expect first.start() == Link { position: 0, seller: :nib, price: 2.00 }
   expect first.last_position() == 7
-  expect first.loops().map(lap => lap.map(link => link.seller)) == [[Seller.acme, :nib, :acme]]
+  expect best_laps(first).map(lap => lap.map(link => link.seller)) == [[Seller.acme, :nib, :acme]]
   expect second.start() == Link { position: 7, seller: :acme, price: 2.00 }
 }
 
 test "a bubble that the player starts during another is told apart" {
   prices: List<Price?> = [none, 30.00, none, none, none, none]
   [pumped, natural] = find_bubbles(pair_after(prices)) else panic("expected two")
-  expect natural.loops().size == 1
+  expect best_laps(natural).size == 1
   expect pumped.peak() == Link { position: 3, seller: :acme, price: 90.00 }
   expect pumped.start() == Link { position: 2, seller: :you, price: 30.00 }
-  expect pumped.loops().is_empty() and not pumped.has_lap()
+  expect best_laps(pumped).is_empty() and not has_lap(pumped)
 }
 
 test "a reset that the player causes starts a new trail, however high the player listed" {

@@ -1,6 +1,7 @@
 // The closing report: every formula, the loops behind each bubble, and how the player did.
 import ./bubbles { Bubble, Link, find_bubbles, start_of }
 import ./game { Game, day_at, starting_cash }
+import ./loops { best_laps, has_lap }
 import ./market { Market }
 import ./money { Cash, dollars, ratio }
 import ./pricing { Formula }
@@ -61,13 +62,13 @@ fn bubble_lines(bubble: Bubble, history_size: Int) -> List<Text> {
 }
 
 fn loop_lines(bubble: Bubble) -> List<Text> {
-  loops = bubble.loops()
-  if loops.is_empty() {
-    kind = if bubble.has_lap() { "rising" } else { "full" }
+  laps = best_laps(bubble)
+  if laps.is_empty() {
+    kind = if has_lap(bubble) { "rising" } else { "full" }
     return ["    No {kind} loop: {chain(bubble.peak_trail())}."]
   }
 
-  loops.map(lap => "    Loop: {chain(lap)}, {lap_gain(lap)} every {lap.size - 1} days.")
+  laps.map(lap => "    Loop: {chain(lap)}, {lap_gain(lap)} every {lap.size - 1} days.")
 }
 
 fn asked(link: Link) -> Text { "{name_of(link.seller)} asked {price_and_day(link)}" }
