@@ -89,7 +89,7 @@ fn laps_behind(trail: Traced) -> List<Stretch> {
 }
 
 // A lap's sellers in circular order, from the first of them in the alphabet.
-fn circle(lap: Stretch) -> List<Seller> {
+fn loop_behind(lap: Stretch) -> List<Seller> {
   sellers = lap.links[1..].map(link => link.seller)
   first = sellers.find_min_by(seller => seller.name) else panic("a lap has sellers")
   sellers[first..] + sellers[..first]
@@ -126,7 +126,7 @@ fn tells_loops(lines: [Text], trails: [Traced]) -> Bool {
     })
   }
 
-  loops = rising.group_by(circle).values()
+  loops = rising.group_by(loop_behind).values()
   first_days = told.filter_map(line => {
     (try loops.first_where(each => is_line_for(line, each))).map(lap => lap.links[0].position).min()
   })

@@ -13,29 +13,14 @@ pub data Link { position: Int, seller: Seller, price: Price }
 // A listing, and those that it was copied from, newest first and a day apart.
 pub type Trail = List<Link> where it.size > 0
 
-// The trail of each of a bubble's inflated prices.
+pub fn start_of(trail: Trail) -> Link { trail[trail.size - 1] }
+
+// The trail of each of a bubble's inflated prices. Their order breaks ties: of equal prices,
+// peak_trail and loops.best_lap take the first. `gather` leaves the earliest start first, and then
+// the earliest day.
 pub data Bubble { trails: List<Trail> } where trails.size > 0
 
-// Each link was really listed, and really copied from the next. The last wasn't copied from anyone.
-spec fn really_happened(market: Market, trail: [Link]) -> Bool {
-  trail.size > 0 and is_chain_of_copies(market, trail) and every model: Listing {
-    not market.is_copy(trail[trail.size - 1].position, listing_of(trail[trail.size - 1]), model)
-  }
-}
-
-spec fn is_chain_of_copies(market: Market, links: [Link]) -> Bool {
-  (every link in links { was_listed(market, link) }) and every at in 1..links.size {
-    links[at].position == links[at - 1].position - 1
-      and market.is_copy(links[at - 1].position, listing_of(links[at - 1]), listing_of(links[at]))
-  }
-}
-
-spec fn was_listed(market: Market, link: Link) -> Bool {
-  0 <= link.position < market.history.size and market.history[link.position].has(listing_of(link))
-}
-
-spec fn listing_of(link: Link) -> Listing { Listing { seller: link.seller, price: link.price } }
-
+// Of equal prices, max_by takes the first, so this rests on the order of the trails.
 pub fn Bubble.peak_trail(self) -> read Trail {
   @trails.max_by(trail => trail[0].price) else panic("a bubble has a trail")
 }
@@ -105,6 +90,8 @@ spec fn includes(trails: [Trail], link: Link) -> Bool {
 }
 
 // A loop of n robots carries n trails, which start on consecutive days, so those count as one.
+// The sort also sets the order that breaks a Bubble's ties. It's stable, so trails with the same
+// start keep the order of their days.
 fn gather(trails: [Trail]) -> List<Bubble> {
   claim every bubble in result {
     every trail in bubble.trails { trails.has(trail) }
@@ -128,8 +115,6 @@ fn gather(trails: [Trail]) -> List<Bubble> {
 
   bubbles
 }
-
-pub fn start_of(trail: Trail) -> Link { trail[trail.size - 1] }
 
 fn inflated_links(market: Market) -> List<Link> {
   claim every link in result { is_inflated(market, link) }
@@ -178,3 +163,23 @@ fn trace_back(market: Market, from: Link) -> Trail {
 
   trail
 }
+
+// Each link was really listed, and really copied from the next. The last wasn't copied from anyone.
+spec fn really_happened(market: Market, trail: [Link]) -> Bool {
+  trail.size > 0 and is_chain_of_copies(market, trail) and every model: Listing {
+    not market.is_copy(trail[trail.size - 1].position, listing_of(trail[trail.size - 1]), model)
+  }
+}
+
+spec fn is_chain_of_copies(market: Market, links: [Link]) -> Bool {
+  (every link in links { was_listed(market, link) }) and every at in 1..links.size {
+    links[at].position == links[at - 1].position - 1
+      and market.is_copy(links[at - 1].position, listing_of(links[at - 1]), listing_of(links[at]))
+  }
+}
+
+spec fn was_listed(market: Market, link: Link) -> Bool {
+  0 <= link.position < market.history.size and market.history[link.position].has(listing_of(link))
+}
+
+spec fn listing_of(link: Link) -> Listing { Listing { seller: link.seller, price: link.price } }

@@ -47,6 +47,22 @@ test "a reset that the player causes starts a new trail, however high the player
   expect second.start() == Link { position: 5, seller: :acme, price: 2.00 }
 }
 
+// Acme and Nib take turns, from $20 on the first day to $90 on the last.
+fn turns(first: Int, last: Int) -> Trail {
+  List.filled_by(last - first + 1, age => Link {
+    position: last - age,
+    seller: if age % 2 == 0 { :acme } else { :nib },
+    price: if age == 0 { 90.00 } else { 20.00 },
+  })
+}
+
+test "of equal prices, the peak and a loop's lap take the earliest start, then the earliest day" {
+  // They come in the order of their days, as find_bubbles gives them.
+  [bubble] = gather([turns(2, 4), turns(1, 5), turns(1, 7)]) else panic("expected one")
+  expect bubble.peak_trail() == turns(1, 5)
+  expect best_laps(bubble).map(lap => lap[0].position) == [5]
+}
+
 test "every link is a real listing, and every inflated day is in a bubble" (
   seed: Int,
   good: Good,

@@ -1,10 +1,14 @@
-// Finds the loops behind a bubble's prices.
+// Finds the loops behind a bubble's prices. A loop is some sellers who copy one another in a
+// circular order, and a lap is one time round it.
 import ./bubbles { Bubble, Link, Trail }
 import ./money { Price }
 import ./sellers { Seller }
 
 // A stretch of a trail from a seller back to that seller, with nobody else in it twice.
 pub type Lap = List<Link> where it.size > 1
+
+// Whom each seller copies, in the order of Seller.all. That's the same wherever a lap begins.
+type Loop = List<Seller?>
 
 // A lap that rose, and the inflated price that it's behind.
 data Rise { lap: Lap, behind: Price }
@@ -51,47 +55,47 @@ fn one_for_each_loop(rises: [Rise]) -> List<Lap> {
     every earlier in 0..at { not is_same_loop(result[earlier], lap) }
   }
 
-  groups = rises.group_by(rise => circle_of(rise.lap))
-  prove every circle, group in groups {
-    every rise in group { rises.has(rise) and circle_of(rise.lap) == circle }
+  groups = rises.group_by(rise => loop_of(rise.lap))
+  prove every key, group in groups {
+    every rise in group { rises.has(rise) and loop_of(rise.lap) == key }
   }
 
-  circles = groups.keys().sorted_by(circle => first_finish(groups[circle]))
-  prove every rise in rises { circles.has(circle_of(rise.lap)) }
-  prove every at, circle in circles {
-    every earlier in 0..at { circles[earlier] != circle }
+  loops = groups.keys().sorted_by(each => first_finish(groups[each]))
+  prove every rise in rises { loops.has(loop_of(rise.lap)) }
+  prove every at, each in loops {
+    every earlier in 0..at { loops[earlier] != each }
   }
 
-  laps = circles.map(circle => best_lap(groups[circle]))
+  laps = loops.map(each => best_lap(groups[each]))
   prove every at, lap in laps {
-    circle_of(lap) == circles[at] and any rise in rises { rise.lap == lap }
+    loop_of(lap) == loops[at] and any rise in rises { rise.lap == lap }
   }
 
   prove every at, lap in laps {
     every earlier in 0..at { not is_same_loop(laps[earlier], lap) }
   } by {
-    circle_names_loop(laps[earlier], lap)
+    loop_of_tells_loops_apart(laps[earlier], lap)
   }
 
   prove every rise in rises {
-    any lap in laps { circle_of(lap) == circle_of(rise.lap) }
+    any lap in laps { loop_of(lap) == loop_of(rise.lap) }
   }
 
   prove every rise in rises {
     every lap in laps {
-      if circle_of(lap) == circle_of(rise.lap) { is_same_loop(lap, rise.lap) }
+      if loop_of(lap) == loop_of(rise.lap) { is_same_loop(lap, rise.lap) }
     }
   }
 
   laps
 }
 
-proof fn circle_names_loop(one: Lap, other: Lap) {
+proof fn loop_of_tells_loops_apart(one: Lap, other: Lap) {
   require is_free_of_repeats(one, 0, one.size - 1) and is_free_of_repeats(other, 0, other.size - 1)
-  claim (circle_of(one) == circle_of(other)) == is_same_loop(one, other)
+  claim (loop_of(one) == loop_of(other)) == is_same_loop(one, other)
 
   prove if is_same_loop(one, other) {
-    every copier: Seller { circle_of(one)[Int(copier)] == circle_of(other)[Int(copier)] }
+    every copier: Seller { loop_of(one)[Int(copier)] == loop_of(other)[Int(copier)] }
   }
 }
 
@@ -99,7 +103,8 @@ fn first_finish(rises: [Rise]) -> Int {
   rises.map(rise => rise.lap[0].position).min() else panic("a loop has a lap")
 }
 
-// The newest lap behind the highest price, since each trail's laps come newest first.
+// The newest lap behind the highest price. Both rest on max_by taking the first of equals: each
+// trail's laps come newest first, and the trails are in the order that Bubble gives for ties.
 fn best_lap(rises: [Rise]) -> Lap {
   claim any rise in rises { rise.lap == result }
 
@@ -107,7 +112,7 @@ fn best_lap(rises: [Rise]) -> Lap {
 }
 
 pub fn has_lap(bubble: Bubble) -> Bool {
-  claim result == not every trail in bubble.trails { has_no_loop(trail) }
+  claim result == not every trail in bubble.trails { has_no_lap(trail) }
 
   bubble.trails.any(trail => not laps_of(trail).is_empty())
 }
@@ -131,7 +136,7 @@ fn laps_of(trail: [Link]) -> List<Lap> {
     if is_lap_of(lap, trail) { result.has(lap) }
   }
 
-  claim result.is_empty() == has_no_loop(trail)
+  claim result.is_empty() == has_no_lap(trail)
 
   var laps = List<Lap>(), begin = 0
   for end, link in trail {
@@ -148,8 +153,7 @@ fn laps_of(trail: [Link]) -> List<Lap> {
   laps
 }
 
-// Whom each seller copied in the lap. That names its loop, wherever the lap begins.
-fn circle_of(lap: Lap) -> List<Seller?> {
+fn loop_of(lap: Lap) -> Loop {
   claim result.size == Seller.all.size
   claim if is_free_of_repeats(lap, 0, lap.size - 1) {
     every copier: Seller {
@@ -181,7 +185,7 @@ spec fn is_lap(trail: [Link], first: Int, last: Int) -> Bool {
     and is_free_of_repeats(trail, first, last)
 }
 
-spec fn has_no_loop(trail: [Link]) -> Bool { is_free_of_repeats(trail, 0, trail.size) }
+spec fn has_no_lap(trail: [Link]) -> Bool { is_free_of_repeats(trail, 0, trail.size) }
 
 spec fn is_free_of_repeats(trail: [Link], begin: Int, end: Int) -> Bool {
   0 <= begin and end <= trail.size and every at in begin..end {
