@@ -4,8 +4,7 @@ import ./bubbles { Link }
 import ./market { Market }
 import ./money { dollars, ratio }
 import ./pricing { Formula, Rule }
-import ./screens { name_of }
-import ./sellers { Seller }
+import ./sellers { Seller, name_of }
 
 // The player's rule for each position that had one, as noted by the test at the time.
 pub type Diary = Map<Int, Rule>

@@ -1,8 +1,8 @@
 // What the game tells a new player: the welcome, and the help.
+import ./board { board }
 import ./game { Game, fee, prize_price, season_days }
 import ./market { Market }
 import ./money { dollars }
-import ./screens
 
 pub fn welcome(game: Game) -> Text {
   claim Market.revealed_robots never called and Market.cause never called
@@ -17,7 +17,7 @@ pub fn welcome(game: Game) -> Text {
     To begin, try: buy 6 pencils, then price pencil 2.40, then next.
     Type help for the commands and the rules.
     """
-  "{introduction}\n\n{screens.board(game)}"
+  "{introduction}\n\n{board(game)}"
 }
 
 pub fn help() -> Text {

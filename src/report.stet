@@ -5,7 +5,7 @@ import ./loops { best_laps, has_lap }
 import ./market { Market }
 import ./money { Cash, dollars, ratio }
 import ./pricing { Formula }
-import ./screens { name_of }
+import ./sellers { name_of }
 
 pub fn closing_report(game: Game) -> Text {
   var lines: List<Text> = ["", "=== Closing report: season {game.seed}, after day {game.day} ==="]

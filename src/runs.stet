@@ -1,6 +1,7 @@
 // Plays a run of days, for `next`.
+import ./board { board }
 import ./game { Count, Game }
-import ./screens
+import ./news { news }
 
 // Returns each day's news, and the last day's board.
 pub fn play_days(edit game: Game, days: Count) -> Text {
@@ -14,10 +15,10 @@ pub fn play_days(edit game: Game, days: Count) -> Text {
   // Nothing else cuts it short, but the end of the season.
   claim game.day == old game.day + days or game.is_over() or Game.needs_attention returned true
 
-  var news = "", notice = ""
+  var text = "", notice = ""
   for played in 1..=days {
     tradings = game.play_day()
-    news.add(screens.news(game, tradings))
+    text.add(news(game, tradings))
     if game.is_over() { break }
     if played < days and game.needs_attention(tradings) {
       notice = "Stopped after {played} of {days.with_commas()} days.\n"
@@ -25,5 +26,5 @@ pub fn play_days(edit game: Game, days: Count) -> Text {
     }
   }
 
-  "{news}\n{notice}{screens.board(game)}"
+  "{text}\n{notice}{board(game)}"
 }

@@ -2,12 +2,12 @@ import ./playing { after }
 import ./session { respond }
 
 test "a run of days has each day's news, and just the last board" {
-  var game = Game(1), news = ""
+  var game = Game(1), days = ""
   for _ in 0..3 {
-    news.add(respond(edit game, "next").text.cut_text("\nGOOD").0)
+    days.add(respond(edit game, "next").text.cut_text("\nGOOD").0)
   }
 
-  expect after([each("next 3", "n 3")]).reply == "{news}\n{screens.board(game)}"
+  expect after([each("next 3", "n 3")]).reply == "{days}\n{board(game)}"
 }
 
 test "a run of days ends with the season" {

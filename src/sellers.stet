@@ -19,3 +19,8 @@ pub table Seller | title: Str {
   tally          | "Tally"
   vellum         | "Vellum"
 }
+
+// A seller's name in the middle of a sentence.
+pub fn name_of(seller: Seller) -> Str {
+  if seller == :you { "you" } else { seller.title }
+}

@@ -1,5 +1,6 @@
 // Answers each line that the player types. It uses no ports, so a test can play a whole season.
 import ./actions
+import ./board { board }
 import ./commands { Command, Mistake }
 import ./game { Game, Refusal, Topic }
 import ./guide
@@ -7,7 +8,6 @@ import ./market { Market }
 import ./replies
 import ./report
 import ./runs
-import ./screens
 import ./studies
 
 pub data Reply { text: Text, is_last: Bool = false }
@@ -68,7 +68,7 @@ fn obey(edit game: Game, command: Command) -> Reply {
         Reply { text }
       }
     }
-    :look => Reply { text: screens.board(game) }
+    :look => Reply { text: board(game) }
     :help => say(guide.help())
     :quit => close(game)
   }
