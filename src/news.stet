@@ -1,9 +1,9 @@
 // The news of a day's trading.
 import ./game { Game, TopUp, Trading }
 import ./goods { Good }
-import ./money { Price, dollars }
+import ./money { dollars }
 import ./sellers { Seller, name_of }
-import ./trading { Canceled, Obstacle, Reason, Sale, Visit }
+import ./trading { Canceled, Reason, Sale, Visit }
 
 pub fn news(game: Game, tradings: [Trading]) -> Text {
   var text = "\n=== Day {game.day} ===\n"
@@ -70,33 +70,43 @@ fn sale_story(good: Good, sale: Sale, count: Int) -> Text? {
   }
 }
 
-// Tells the player of each seller that canceled an order for want of the player's stock, and of
-// the player's own canceled orders.
+// The player's lines and the robots' are mixed, in the order in which each first happened.
 fn cancellation_stories(visits: [Visit]) -> List<Text> {
-  var lines = List<Text>()
-  for order, count in count_alike(visits.flat_map(visit => visit.canceled)) {
-    took_a_loss = visits.any(
-      each => each.sale is some(sale) and sale.seller == order.seller and sale.is_at_a_loss()
-    )
-    if order.seller == :you {
-      lines.push("You canceled {count.with_noun("order", "orders")}: {explain(order.reason)}.")
-    } else if order.reason is :declined(real, obstacle)
-        and real.seller == :you
-        and not took_a_loss {
-      lines.push_unique(robot_cancellation(order.seller, real.price, obstacle))
-    }
-  }
-
-  lines
+  count_alike(visits.flat_map(visit => visit.canceled)).filter_map((order, count) => {
+    if order.seller == :you { return player_cancellation(order.reason, count) }
+    robot_cancellation(order, visits)
+  })
 }
 
-fn robot_cancellation(robot: Seller, price: Price, obstacle: Obstacle) -> Text {
-  match obstacle {
-    :short_of_cash =>
-      "{robot.title} canceled orders: it didn't have the cash to pay you {dollars(price)}."
-    :over_limit | :second_loss =>
-      "{robot.title} canceled orders rather than pay you {dollars(price)}."
+fn player_cancellation(reason: Reason, count: Int) -> Text {
+  canceled = "You canceled {count.with_noun("order", "orders")}"
+  :declined(real, obstacle) = reason else return "{canceled}: nobody had a real one."
+  why = match obstacle {
+    :over_limit => "more than you asked today or yesterday"
+    :second_loss => "and you had already taken today's loss"
+    :short_of_cash => "and you didn't have the cash"
   }
+
+  "{canceled}: {real.seller.title} wanted {dollars(real.price)}, {why}."
+}
+
+// It's only news if the robot needed the player's item, and took no loss all day. Then just its
+// limit or its cash can have stopped it. The player's price is either over that limit all day or
+// never, so those orders are all alike, and the robot gets one line.
+fn robot_cancellation(order: Canceled, visits: [Visit]) -> Text? {
+  :declined(real, obstacle) = order.reason else return none
+  if real.seller != :you or took_a_loss(order.seller, visits) { return none }
+
+  (robot, price) = (order.seller.title, dollars(real.price))
+  if obstacle is :short_of_cash {
+    "{robot} canceled orders: it didn't have the cash to pay you {price}."
+  } else {
+    "{robot} canceled orders rather than pay you {price}."
+  }
+}
+
+fn took_a_loss(seller: Seller, visits: [Visit]) -> Bool {
+  visits.any(visit => visit.sale is some(sale) and sale.seller == seller and sale.is_at_a_loss())
 }
 
 // The keys are in the order in which each first happened.
@@ -107,17 +117,6 @@ fn count_alike(orders: [Canceled]) -> Map<Canceled, Int> {
   var counts = Map<Canceled, Int>()
   for order in orders { counts.increment(order) }
   counts
-}
-
-fn explain(reason: Reason) -> Text {
-  :declined(real, obstacle) = reason else return "nobody had a real one"
-  why = match obstacle {
-    :over_limit => "more than you asked today or yesterday"
-    :second_loss => "and you had already taken today's loss"
-    :short_of_cash => "and you didn't have the cash"
-  }
-
-  "{real.seller.title} wanted {dollars(real.price)}, {why}"
 }
 
 fn walkout_story(visits: [Visit]) -> List<Text> {
