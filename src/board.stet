@@ -13,9 +13,11 @@ data Row { good: Good, listing: Listing, stars: Int, yesterday: Price?, stock: S
 
 // The latest listings, cheapest first, with the stock that each seller has now.
 pub fn board(game: Game) -> Text {
-  draw(board_rows(game)) + status(game.day, game.cash(), holdings_of(game))
+  draw(board_rows(game)) + stall_and_cash_lines(game.day, game.cash(), holdings_of(game))
 }
 
+// This is apart from `board` for the sake of board_ignores_formulas. Its claim shows that two games
+// which look alike have the same rows, and `draw` sees nothing else of them.
 fn board_rows(game: Game) -> List<List<Row>> {
   claim never panics
   claim result.size == game.markets.size
@@ -41,7 +43,7 @@ fn rows_of(market: Market, ledger: Ledger) -> List<Row> {
     good: market.good,
     listing,
     stars: stars_of(market, listing.seller),
-    yesterday: previous_price(market, listing.seller),
+    yesterday: price_of(market.previous(), listing.seller),
     stock: ledger.stock(listing.seller, market.good),
   })
 }
@@ -64,10 +66,6 @@ fn draw(markets: [List<Row>]) -> Text {
   }
 
   unicode.format_table(cells, [:left, :left, :left, :right, :right, :right])
-}
-
-fn previous_price(market: Market, seller: Seller) -> Price? {
-  price_of(market.history[market.history.size - 2], seller)
 }
 
 fn change(before: Price?, now: Price) -> Text {
@@ -100,7 +98,8 @@ fn holdings_of(game: Game) -> List<Holding> {
   })
 }
 
-fn status(day: Int, cash: Cash, holdings: [Holding]) -> Text {
+// The "Your stall:" line, one for each good with a rule or a standing order, and the day and cash.
+fn stall_and_cash_lines(day: Int, cash: Cash, holdings: [Holding]) -> Text {
   items = holdings.filter_map(holding => {
     (good, stock) = (holding.good, holding.stock)
     match holding.price {
@@ -112,12 +111,12 @@ fn status(day: Int, cash: Cash, holdings: [Holding]) -> Text {
 
   stall = if items.is_empty() { "empty" } else { items.join(", ") }
   "Your stall: {stall}.\n"
-    + holdings.filter_map(instructions).join("")
+    + holdings.filter_map(rule_and_keep_line).join("")
     + "Evening of day {day} of {season_days}. You have {dollars(cash)}.\n"
 }
 
-// The board's line about what the stall does by itself with one good.
-fn instructions(holding: Holding) -> Text? {
+// As in "Your pencils: 0.95 x cheapest, keep 7." It's none if the good has neither.
+fn rule_and_keep_line(holding: Holding) -> Text? {
   var parts = List<Text>()
   if holding.asking is some(:rule(rule)) {
     parts.push("{rule.rate.text().without_trailing_zeros()} x {rule.watch.title()}")

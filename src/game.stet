@@ -292,7 +292,7 @@ pub fn stars_of(market: Market, seller: Seller) -> Int {
 }
 
 fn stalls(market: Market) -> List<Stall> {
-  yesterday = market.history[market.history.size - 2]
+  yesterday = market.previous()
   market.latest().map(listing => {
     Stall(listing, stars_of(market, listing.seller), price_of(yesterday, listing.seller))
   })

@@ -71,6 +71,13 @@ fn Robot.listing_after(self, yesterday: [Listing]) -> Listing {
 
 pub fn Market.latest(self) -> [Listing] { @history[@history.size - 1] }
 
+// The listings of the day before the latest.
+pub fn Market.previous(self) -> [Listing] {
+  require @history.size > 1
+
+  @history[@history.size - 2]
+}
+
 pub fn Market.shops(self) -> List<Shop> { @robots.map(robot => robot.shop) }
 
 // Posts a new day's listings. The robots don't see the player's price until tomorrow.

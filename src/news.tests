@@ -1,7 +1,8 @@
+import ./money { Price }
 import ./pricing { Listing }
 import ./trading { Obstacle, Shopper }
 
-fn visit(sale: Sale?, budget: money.Price = 5.00, take canceled: List<Canceled> = []) -> Visit {
+fn visit(sale: Sale?, budget: Price = 5.00, take canceled: List<Canceled> = []) -> Visit {
   Visit { shopper: Shopper { budget }, canceled, sale }
 }
 

@@ -71,8 +71,7 @@ fn day_of_victory(seed: Int) -> Int? {
   var game = Game(seed)
 
   // The first board shows no change for this good.
-  calm =
-    game.markets.first_where(market => market.history[market.history.size - 2] == market.latest())
+  calm = game.markets.first_where(market => market.previous() == market.latest())
   sleeper = calm?.good else panic("one market is calm until it's poked")
 
   while not game.is_over() {
