@@ -1,7 +1,8 @@
-// Reads a line that the player typed.
+// Reads a line that the player typed. A read_ function returns none for a word that it can't read,
+// and a parse_ function fails with a Mistake. If a line has several, the first that's met is named.
 import ./game { Action, Count, Level }
 import ./goods { Good }
-import ./money { Price, parse_price, plain_digits }
+import ./money { Price, plain_digits, read_price }
 import ./pricing { Rate, Rule, RuleRate, Watch, are_in_order }
 import ./sellers { Seller }
 
@@ -35,20 +36,27 @@ pub table Mistake | advice: Str {
   next_usage      | "Try: next, or next 5."
 }
 
+// The goods that an action is for.
+type Target = one(Good) | all
+
 pub fn parse(line: Str) -> Command {
   lowered = line.lower_ascii()
   words = lowered.words().list()
+
+  // The two is_digit guards only choose the advice. Without a digit where the number belongs, as in
+  // "buy pencils 10", the player is shown the command's form, and not told that 10 isn't a good.
   match words {
     ["buy", count, "from", robot] => :buy_from(parse_robot(robot), parse_count(count))
-    ["buy", count, good] if count[0].is_digit() => parse_act(good, () => :buy(parse_count(count)))
+    ["buy", count, good] if count[0].is_digit() =>
+      parse_target(good).given(:buy(parse_count(count)))
     ["buy", ..] => fail Mistake.buy_usage
-    ["price", good, price] => parse_act(good, () => :price(parse_amount(price)))
-    ["price", good, _, "x", ..] => parse_act(good, () => :rule(parse_rule(words[2..])))
-    ["unlist", good] => parse_act(good, () => :unlist)
+    ["price", good, price] => parse_target(good).given(:price(parse_price(price)))
+    ["price", good, rate, "x", ..] => parse_target(good).given(:rule(parse_rule(rate, words[4..])))
+    ["unlist", good] => parse_target(good).given(:unlist)
     ["price" | "unlist", ..] => fail Mistake.price_usage
-    ["keep", level, good] if level[0].is_digit() => parse_act(good, () => :keep(parse_level(level)))
+    ["keep", level, good] if level[0].is_digit() =>
+      parse_target(good).given(:keep(parse_level(level)))
     ["keep", ..] => fail Mistake.keep_usage
-    ["study", "all"] => :act_on_all(:study)
     ["study", name] => parse_study(name)
     ["study", ..] => fail Mistake.study_usage
     ["next" | "n"] => :next(1)
@@ -61,59 +69,69 @@ pub fn parse(line: Str) -> Command {
   }
 }
 
-fn find_good(word: Str) -> Good? {
-  Good.all.first_where(good => word == good.name or word == good.plural)
+fn Target.given(self, action: Action) -> Command {
+  match self {
+    :one(good) => :act(good, action)
+    :all => :act_on_all(action)
+  }
 }
 
-fn parse_good(word: Str) -> Good { find_good(word) else fail Mistake.unknown_good }
-
-// The action is read second, so that an unknown good is the first mistake to be named.
-fn parse_act(good: Str, parse_action: fn() -> Action fails Mistake) -> Command {
-  if good == "all" { :act_on_all(parse_action()) } else { :act(parse_good(good), parse_action()) }
-}
+fn parse_target(word: Str) -> Target { read_target(word) else fail Mistake.unknown_good }
 
 fn parse_robot(word: Str) -> Seller { Seller.from_name(word) else fail Mistake.unknown_robot }
 
+fn parse_count(word: Str) -> Count { read_count(word) else fail Mistake.bad_count }
+
+fn parse_level(word: Str) -> Level { read_level(word) else fail Mistake.bad_level }
+
+fn parse_price(word: Str) -> Price { read_price(word) else fail Mistake.bad_price }
+
 fn parse_study(word: Str) -> Command {
-  if find_good(word) is some(good) { return :act(good, :study) }
+  if read_target(word) is some(target) { return target.given(:study) }
   :study_robot(Seller.from_name(word) else fail Mistake.unknown_name)
 }
 
-fn read_count(word: Str) -> Count? { Count.of(try plain_digits(word)?.to_int()) }
-
-fn parse_count(word: Str) -> Count { read_count(word) else fail Mistake.bad_count }
-
-fn parse_level(word: Str) -> Level {
-  number = plain_digits(word)?.to_int() else fail Mistake.bad_level
-  Level.of(number) else fail Mistake.bad_level
-}
-
-fn parse_amount(word: Str) -> Price { parse_price(word) else fail Mistake.bad_price }
-
-// Reads words such as "0.95 x cheapest max 3.00".
-fn parse_rule(words: [Str]) -> Rule {
-  [rate, "x", watch, ..] = words else fail Mistake.rule_usage
-  (min, max) = parse_bounds(words[3..])
+// `rest` is the words after the x, such as "cheapest max 3.00". A mistake in the bounds is named
+// before one in the rate, and that before one in the robot.
+fn parse_rule(rate: Str, rest: [Str]) -> Rule {
+  watch = rest.first() else fail Mistake.rule_usage
+  (min, max) = parse_bounds(rest[1..])
   if not are_in_order(min, max) { fail Mistake.crossed_bounds }
-  Rule { rate: read_rate(rate) else fail Mistake.bad_rate, watch: parse_watch(watch), min, max }
-}
-
-fn read_rate(word: Str) -> RuleRate? { RuleRate.of(try Rate.read(try plain_digits(word))) }
-
-fn parse_watch(word: Str) -> Watch {
-  match word {
-    "cheapest" => :cheapest
-    "dearest" => :dearest
-    else => :rival(Seller.from_name(word) else fail Mistake.unknown_watch)
+  Rule {
+    rate: read_rate(rate) else fail Mistake.bad_rate,
+    watch: read_watch(watch) else fail Mistake.unknown_watch,
+    min,
+    max,
   }
 }
 
 fn parse_bounds(words: [Str]) -> (Price?, Price?) {
   match words {
     [] => (none, none)
-    ["min", low] => (parse_amount(low), none)
-    ["max", high] => (none, parse_amount(high))
-    ["min", low, "max", high] | ["max", high, "min", low] => (parse_amount(low), parse_amount(high))
+    ["min", low] => (parse_price(low), none)
+    ["max", high] => (none, parse_price(high))
+    ["min", low, "max", high] | ["max", high, "min", low] => (parse_price(low), parse_price(high))
     else => fail Mistake.rule_usage
   }
 }
+
+fn read_target(word: Str) -> Target? {
+  if word == "all" { return :all }
+  :one(try Good.all.first_where(good => word == good.name or word == good.plural))
+}
+
+fn read_watch(word: Str) -> Watch? {
+  match word {
+    "cheapest" => :cheapest
+    "dearest" => :dearest
+    else => :rival(try Seller.from_name(word))
+  }
+}
+
+fn read_rate(word: Str) -> RuleRate? { RuleRate.of(try Rate.read(try plain_digits(word))) }
+
+fn read_count(word: Str) -> Count? { Count.of(try read_whole_number(word)) }
+
+fn read_level(word: Str) -> Level? { Level.of(try read_whole_number(word)) }
+
+fn read_whole_number(word: Str) -> Int? { plain_digits(word)?.to_int() }

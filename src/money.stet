@@ -21,7 +21,7 @@ pub fn ratio(price: Price, base: Price) -> Text {
 
 // Reads a price such as 3, 2.50 or $1,000,000. A third decimal is refused even if it's a zero,
 // since "500.000" isn't meant as 500.
-pub fn parse_price(text: Str) -> Price? {
+pub fn read_price(text: Str) -> Price? {
   if text.cut('.').1 is some(decimals) and decimals.size > 2 { return none }
 
   Price.of(try Usd.read(try plain_digits(text.trim_prefix("$"))))

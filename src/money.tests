@@ -5,29 +5,29 @@ expect ratio(3.00, 2.00) == "x1.500"
 expect ratio(92233720368547758.07, 0.01) == "vast"
 
 test "a price can be written in the usual ways" {
-  expect parse_price("3") == 3.00
-  expect parse_price("2.5") == 2.50
-  expect parse_price("$0.01") == 0.01
-  expect parse_price("$1,000,000.99") == 1000000.99
+  expect read_price("3") == 3.00
+  expect read_price("2.5") == 2.50
+  expect read_price("$0.01") == 0.01
+  expect read_price("$1,000,000.99") == 1000000.99
 }
 
 test "what isn't a positive number of whole cents is refused" {
-  expect parse_price(each("", "$", ".", "0", "0.00", "-1", "+1", "1.005", "1e3", "1.2.3", "ten"))
+  expect read_price(each("", "$", ".", "0", "0.00", "-1", "+1", "1.005", "1e3", "1.2.3", "ten"))
     is none
 }
 
 test "a comma only separates thousands" {
-  expect parse_price(each("2,50", ",100", "1,0000", "1.0,0", "1,000,")) is none
+  expect read_price(each("2,50", ",100", "1,0000", "1.0,0", "1,000,")) is none
 }
 
-test "half a dollar with a decimal comma isn't read as $500" { expect parse_price("0,500") is none }
+test "half a dollar with a decimal comma isn't read as $500" { expect read_price("0,500") is none }
 
 test "a price is only read if its commas and its decimals are where the game prints them" {
   var texts: List<Text> = [""]
   for _ in 0..7 {
     texts = texts.flat_map(text => ["0", "1", ",", "."].map(next => "{text}{next}"))
     for text in texts {
-      price = parse_price(text) else continue
+      price = read_price(text) else continue
       (typed, printed) = (text.cut('.'), dollars(price))
       if text.has(',') { expect "${typed.0}" == printed.cut('.').0 }
       if typed.1 is some(decimals) { expect printed.last_bytes(2).starts_with(decimals) }
@@ -36,10 +36,10 @@ test "a price is only read if its commas and its decimals are where the game pri
 }
 
 test "a price too large to count is refused" {
-  expect parse_price("92233720368547758.07") is not none
-  expect parse_price("92233720368547758.08") is none
+  expect read_price("92233720368547758.07") is not none
+  expect read_price("92233720368547758.08") is none
 }
 
 test "a printed price reads back the same" (price: Price) {
-  expect parse_price(dollars(price)) == price
+  expect read_price(dollars(price)) == price
 }
