@@ -1,5 +1,5 @@
 // Carries out an action on one good, or on all five.
-import ./game { Action, Game, action_cents, is_too_much, total_cents }
+import ./game { Action, Game, Topic, action_cents, is_too_much, total_cents }
 import ./goods { Good }
 import ./money { Cash }
 
@@ -43,6 +43,11 @@ pub fn act_on_all(edit game: Game, action: Action) -> List<Receipt> {
 
   claim if succeeds {
     game.cash().units == (old game).cash().units - total_cents(old game, Good.all, action)
+  }
+
+  // So no receipt is for a study that wasn't paid for.
+  claim if succeeds and action is :study {
+    every good: Good { Game.pay_to_study(topic: Topic.good(good)) returned _ }
   }
 
   game.check_all(action)
