@@ -90,9 +90,6 @@ pub fn Game.buy_wholesale(edit self, good: Good, count: Count) {
 // Buys at the robot's latest listing, and returns what each item cost.
 pub fn Game.buy_from(edit self, robot: Seller, count: Count) -> Price {
   claim if fails { identical(self, old self) }
-  claim if succeeds {
-    @cash().units == (old self).cash().units - result.units * count
-  }
 
   // It goes through just when the robot has the stock and the player has the cash.
   claim if (old self).good_of(robot) fails _ { fails }

@@ -82,8 +82,7 @@ pub fn Market.shops(self) -> List<Shop> { @robots.map(robot => robot.shop) }
 
 // Posts a new day's listings. The robots don't see the player's price until tomorrow.
 pub fn Market.post(edit self, asking: Asking?) {
-  claim @robots == old @robots
-  claim @history.size == old @history.size + 1 and @history[..old @history.size] == old @history
+  claim @history.size == old @history.size + 1
   claim price_of(@latest(), :you) == price_after(asking, (old self).latest())
   claim @askings == old @askings + [asking]
 

@@ -138,7 +138,9 @@ pub spec fn Rule.copies(self, yesterday: [Listing], model: Listing, price: Price
 
 // Returns none if the rule has no listing to follow.
 pub fn Rule.quote(self, yesterday: [Listing]) -> Quote? {
+  // The next claim covers this one, but restates the code, and so could share its mistakes.
   claim if result is some(quote) { @least_cents() <= quote.price.units <= @most_cents() }
+
   claim match watched(@watch, :you, yesterday) {
     none => result is none
     some(model) => result is some(quote) and {

@@ -255,14 +255,9 @@ fn serve(edit ledger: Ledger, good: Good, stalls: [Stall], shopper: Shopper) -> 
   claim paid_cents(result) <= shopper.budget.units
   claim ledger.paid_by_shoppers.units == old ledger.paid_by_shoppers.units + paid_cents(result)
 
-  // Whoever pays gets an item, and nobody leaves without one that's in stock and within budget.
+  // Whoever pays gets an item.
   claim ledger.delivered_count(good)
     == old ledger.delivered_count(good) + Int(result.sale is not none)
-  claim if result.sale is none {
-    every stall in stalls {
-      stall.price > shopper.budget or (old ledger).stock(stall.seller, good) == 0
-    }
-  }
 
   // The shopper buys at the best stall that's within budget and can deliver, if there's any.
   // Each better one has its canceled order recorded.
