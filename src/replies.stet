@@ -21,7 +21,7 @@ pub fn acted(game: Game, action: Action, receipt: Receipt) -> Text {
     :keep(0) => "Your {good.plural} won't be topped up."
     :keep(level) =>
       "Your {good.plural} will be topped up to {level.with_commas()} as each day begins."
-    :study => studies.price_history(game.market(good)) + study_receipt(paid, cash_left)
+    :study => with_study_receipt(studies.price_history(game.market(good)), paid, cash_left)
   }
 }
 
@@ -31,7 +31,8 @@ pub fn bought_from(game: Game, robot: Seller, count: Count, each: Price) -> Text
 }
 
 pub fn studied_robot(game: Game, robot: Seller, paid: Cash) -> Text {
-  studies.robot_ratios(game.market(game.good_of(robot)), robot) + study_receipt(paid, game.cash())
+  findings = studies.robot_ratios(game.market(game.good_of(robot)), robot)
+  with_study_receipt(findings, paid, game.cash())
 }
 
 fn stock_warning(game: Game, good: Good) -> Str {
@@ -39,14 +40,14 @@ fn stock_warning(game: Game, good: Good) -> Str {
   " You have none, so you'll buy one for each order."
 }
 
-fn study_receipt(paid: Cash, cash_left: Cash) -> Text {
+fn with_study_receipt(findings: Str, paid: Cash, cash_left: Cash) -> Text {
   cost = if paid == 0 {
     "You've already paid for this today."
   } else {
     "That cost {dollars(paid)}."
   }
 
-  "{cost} {you_have(cash_left)}"
+  "{findings}{cost} {you_have(cash_left)}"
 }
 
 fn you_have(cash: Cash) -> Text { "You have {dollars(cash)}." }
